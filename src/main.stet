@@ -1,0 +1,47 @@
+// A coverage service for chip verification. Runners upload signal traces, and the service counts
+// which bins and cross bins they hit. Any number of copies can share the database.
+
+import cores
+import settings
+import system
+import server/config
+import server/db { Db }
+import server/http
+import server/members
+import server/session
+import server/session_sql
+import ./access
+import ./accounts
+import ./database
+import ./projects
+
+fn add_routes(edit router: http.Router<Text>) {
+  accounts.add_routes(edit router)
+  projects.add_routes(edit router)
+  router.health("/healthz", () => true)
+}
+
+// HOSTS lists the names that the server answers to, and DATABASE_URL names the database.
+fn main() {
+  system.private_file_modes()
+  host = settings.host("HOST") else "127.0.0.1"
+  port = settings.port("PORT") else 8080
+  http_config = http.Config { max_body: 65_536, staff_role: 1 }
+
+  // Check the settings first, since a migration can't be undone.
+  http_config.validate(host)
+
+  // A night's runs all add to the same rows, so serializable transactions would keep being run
+  // again. Instead, a write that depends on what it has read locks its project first.
+  var opened = db.open_from_settings(db.all_read_committed())
+  opened.migrate<database.Migrations>()
+  with Db = opened {
+    members.add_admin_from_env("ADMIN_NAME", "ADMIN_PASSWORD", database.accounts)
+  }
+
+  cores.each(config.core_count(port), _ => {
+    with Db = opened, session.Sessions = session_sql.in_db() {
+      http.serve(host, port, http_config, access.sign_in, http.json_errors, add_routes)
+    }
+  })
+}

@@ -1,0 +1,23 @@
+// The scenes in the .tests files run the real server beside an empty database, on a simulated
+// network and clock. This file has what they share.
+import json
+import server/db { Schema }
+import server/scenarios { Reply, TestClient, anonymous, as_user }
+import server/test_db
+
+pub fn with_server(scene: fn()) {
+  admin = ["ADMIN_NAME=admin", "ADMIN_PASSWORD={password_of("admin")}"]
+  test_db.run(main, database.Migrations.steps, settings: admin, scene)
+}
+
+pub fn password_of(name: Str) -> Text { "the password of {name}" }
+
+pub fn try_login(name: Str, password: Str) -> Reply {
+  anonymous().post("/login", json.object().text("name", name).text("password", password).finish())
+}
+
+pub fn log_in(name: Str) -> TestClient {
+  as_user(name).with_login(try_login(name, password_of(name)))
+}
+
+pub fn named(name: Str) -> Text { json.object().text("name", name).finish() }
