@@ -12,12 +12,21 @@ pub fn with_server(scene: fn()) {
 
 pub fn password_of(name: Str) -> Text { "the password of {name}" }
 
-pub fn try_login(name: Str, password: Str) -> Reply {
-  anonymous().post("/login", json.object().text("name", name).text("password", password).finish())
+pub fn credentials(name: Str, password: Str) -> Text {
+  json.object().text("name", name).text("password", password).finish()
 }
 
-pub fn log_in(name: Str) -> TestClient {
+pub fn try_login(name: Str, password: Str) -> Reply {
+  anonymous().post("/login", credentials(name, password))
+}
+
+pub fn logged_in(name: Str) -> TestClient {
   as_user(name).with_login(try_login(name, password_of(name)))
+}
+
+pub fn add_engineer(name: Str) -> TestClient {
+  expect logged_in("admin").post("/accounts", credentials(name, password_of(name))).status() == 201
+  logged_in(name)
 }
 
 pub fn named(name: Str) -> Text { json.object().text("name", name).finish() }

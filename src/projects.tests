@@ -1,14 +1,14 @@
 import server/scenarios { anonymous }
-import ./main { log_in, named, with_server }
+import ./main { logged_in, named, with_server }
 
 with scenarios
 
 test "only someone who has logged in can add a project" {
   with_server(() => {
     expect anonymous().post("/projects", named("alu")).status() == 401
-    expect log_in("admin").post("/projects", named("")).status() == 400
+    expect logged_in("admin").post("/projects", named("")).status() == 400
 
-    added = log_in("admin").post("/projects", named("alu"))
+    added = logged_in("admin").post("/projects", named("alu"))
     expect added.status() == 201 and added.text_at("name") == "alu"
   })
 }
