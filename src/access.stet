@@ -1,13 +1,16 @@
 // Who is calling, and which rows they may reach. Each project is a tenant. A statement takes each
 // table from one of these functions, and the library adds the project's condition.
 
-import sql
+import json { Json }
+import sql { Row }
 import server/auth
-import server/http
+import server/db { Tx }
+import server/http { SignedIn }
 import server/members_sql
 import server/owned { Tenant }
 import server/row_ids
-import server/tables
+import server/tables { Admits }
+import server/verbs
 import ./database
 
 // ## Callers
@@ -19,7 +22,34 @@ pub fn sign_in(request: http.SignInRequest) -> auth.SignIn<Text> {
 // Everyone in a project has this one role.
 pub const engineer_role: Str = "engineer"
 
+pub data Membership is Row { role: Text }
+pub type Members = tables.Seats<Membership>
+
+pub data InProject { project: Text }
+
+// A member of the project in the path. Anyone else gets 404. In a change, the project is locked.
+pub check Engineer { pub project: Tenant }
+
+pub Engineer is verbs.Caller<Text> {
+  checks = ["member"]
+  fn admit(take by: SignedIn<Text>, given: InProject, edit tx: Tx) -> Engineer {
+    (project, _) = Members.admit_in(edit tx, by.owner(), given.project)
+    Engineer { project }
+  }
+}
+
 // ## Tables
+
+pub fn members(project: Tenant) -> sql.Writable<Members> { Members.writable(project) }
+
+pub data Person is Json, Row { id: Text, name: Text }
+
+pub fn people(project: Tenant) -> sql.Rows<Person> {
+  """
+    select account.id, account.name
+    from {Members.readable(project)} seat join {members_sql.member_names()} account on account.id = seat.who
+    """
+}
 
 pub type Projects {}
 
@@ -34,3 +64,7 @@ pub Projects is row_ids.Table {
 }
 
 pub fn projects(project: Tenant) -> sql.Writable<Projects> { Projects.writable(project) }
+
+pub fn projects_of(caller: SignedIn<Text>) -> sql.Rows<Projects> {
+  Projects.readable_in(Members.tenants_of(caller.owner()))
+}

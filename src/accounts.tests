@@ -1,13 +1,15 @@
 import json
 import server/scenarios { as_user }
-import ./main { add_engineer, credentials, logged_in, named, password_of, try_login, with_server }
+import ./main {
+  add_engineer, credentials, id_of, logged_in, named, password_of, try_login, with_server,
+}
 
 with scenarios
 
 test "only the admin adds and disables accounts" {
   with_server(() => {
     ann = add_engineer("ann")
-    id = try_login("ann", password_of("ann")).text_at("id")
+    id = id_of("ann")
     expect ann.post("/accounts", credentials("bo", password_of("bo"))).status() == 403
     expect ann.post("/accounts/{id}/disable", "").status() == 403
 

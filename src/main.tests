@@ -30,3 +30,10 @@ pub fn add_engineer(name: Str) -> TestClient {
 }
 
 pub fn named(name: Str) -> Text { json.object().text("name", name).finish() }
+
+pub fn id_of(name: Str) -> Text { try_login(name, password_of(name)).text_at("id") }
+
+// Returns the new project's path.
+pub fn new_project(engineer: TestClient, name: Str) -> Text {
+  "/projects/{engineer.post("/projects", named(name)).text_at("id")}"
+}

@@ -1,15 +1,23 @@
 // Projects, and the engineers who work on each.
+import error
 import json { Json }
 import sql { Row }
-import server/db { Tx }
+import server/db { Page, Tx }
 import server/http { Created, SignedIn }
+import server/members_sql
 import server/owned
 import server/row
 import server/row_ids { Id }
 import server/verbs { Verbs }
-import ./access { Projects }
+import ./access { Engineer, Person, Projects }
 
-pub fn add_routes(edit router: http.Router<Text>) { router.change("POST /projects", add_project) }
+pub fn add_routes(edit router: http.Router<Text>) {
+  router.change("POST /projects", add_project)
+  router.read("GET /projects", list_projects)
+  router.query("GET /projects/:project/members", list_members)
+  router.change("PUT /projects/:project/members/:id", add_member)
+  router.change("DELETE /projects/:project/members/:id", remove_member)
+}
 
 type ProjectName = Text where 1 <= it.char_count() <= 200
 
@@ -25,4 +33,30 @@ fn add_project(caller: SignedIn<Text>, edit tx: Tx, new: NewProject) -> Created<
       )
     )
   )
+}
+
+fn list_projects(caller: SignedIn<Text>, paging: owned.Wanted<100>) -> Page<Project> {
+  db.page<Project>(access.projects_of(caller), "name, id", paging.page())
+}
+
+fn list_members(engineer: Engineer, edit tx: Tx, paging: owned.Wanted<100>) -> Page<Person> {
+  tx.page<Person>(access.people(engineer.project), "name, id", paging.page())
+}
+
+fn add_member(engineer: Engineer, edit tx: Tx, id: Str) {
+  account =
+    error.found(tx.one<Text>("select id from {members_sql.member_names()} account where id = {id}"))
+  tx.execute("""
+    insert into {access.members(engineer.project)} (who, role) values ({account}, {access.engineer_role})
+    on conflict (tenant, who) do nothing
+    """)
+}
+
+fn remove_member(engineer: Engineer, edit tx: Tx, id: Str) {
+  members = access.members(engineer.project)
+  if tx.one<Text>("select who from {members} where who <> {id} limit 1") is none {
+    fail error.conflict("a project needs at least one member", code: "last_member")
+  }
+
+  tx.must_change("delete from {members} where who = {id}")
 }
