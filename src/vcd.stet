@@ -1,0 +1,241 @@
+// Reads a value change dump (IEEE 1364) in chunks, and follows the signals that it's asked for.
+// Its memory doesn't grow with the trace.
+import ./signals { Value }
+
+pub data Malformed { line: Int, reason: Literal }
+
+// A vector's value is one word, with a byte for each bit.
+const max_word_bytes = 1 << 20
+const max_path_bytes = 1 << 16
+const max_declaration_words = 16
+
+type Declaration = scope | upscope | variable | timescale | end_definitions
+
+// What the next word is.
+type Expected = command | declaration_word(Declaration) | skipped_word | code_for(Value)
+
+// Each wanted signal has a slot, which is its position in the list of names.
+pub type Reader {
+  slots_by_name: Map<List<u8>, Size>,
+  slots_by_code: Map<List<u8>, List<Size>> = Map(),
+  codes: List<List<u8>?>,  // by slot, once the signal is declared
+  pub readonly timescale: Text? = none,
+
+  line: Int = 1,
+  partial_word: List<u8> = [],  // the end of the last chunk
+  expected: Expected = :command,
+  words: List<List<u8>> = [],  // of the declaration that's being read
+  path: List<u8> = [],         // of the open scopes, as in "top.alu."
+  scope_starts: List<Size> = [],
+  is_in_header: Bool = true,
+
+  time: u64 = 0,
+  before: List<Value>,  // by slot, as they were before anything changed at `time`
+  now: List<Value>,
+  has_changes: Bool = false,
+}
+
+// Is given a time at which a wanted signal changed, and each slot's value before and after it.
+pub type OnChange = fn(u64, [Value], [Value])
+
+// The names have to be different.
+pub fn Reader.new(names: [Text]) -> Reader {
+  var slots_by_name = Map<List<u8>, Size>()
+  for slot, name in names { slots_by_name[copy name.bytes] = slot }
+  unknown = List<Value>.filled(names.size, none)
+  Reader { slots_by_name, codes: List.filled(names.size, none), before: unknown, now: unknown }
+}
+
+pub fn Reader.is_declared(self, slot: Size) -> Bool { @codes[slot] is not none }
+
+// A chunk may end anywhere, even inside a word.
+pub fn Reader.add(edit self, chunk: [u8], on_change: OnChange) {
+  var start = 0
+  for at, byte in chunk {
+    if byte > ' ' { continue }
+    @end_word(chunk[start..at], on_change)
+    if byte == '\n' { @line += 1 }
+    start = at + 1
+  }
+
+  @check_word_size(chunk[start..])
+  @partial_word.extend(chunk[start..])
+}
+
+pub fn Reader.finish(edit self, on_change: OnChange) {
+  @end_word([], on_change)
+  if @is_in_header { fail @malformed("the trace ends before $enddefinitions") }
+  if @expected is not :command { fail @malformed("the trace is cut short") }
+  @end_time_step(on_change)
+}
+
+fn Reader.malformed(self, reason: Literal) -> Malformed { Malformed { line: @line, reason } }
+
+fn Reader.check_word_size(self, rest: [u8]) {
+  if @partial_word.size + rest.size > max_word_bytes { fail @malformed("a word is over 1 MiB") }
+}
+
+fn Reader.end_word(edit self, rest: [u8], on_change: OnChange) {
+  @check_word_size(rest)
+  if not @partial_word.is_empty() {
+    var word = replace(edit @partial_word, [])
+    word.extend(rest)
+    @read_word(word, on_change)
+  } else if not rest.is_empty() {
+    @read_word(rest, on_change)
+  }
+}
+
+fn Reader.read_word(edit self, word: [u8], on_change: OnChange) {
+  match @expected {
+    :command => if word[0] == '$' { @read_keyword(word) } else { @read_change(word, on_change) }
+    :declaration_word(declaration) => @read_declaration_word(declaration, word)
+    :skipped_word => if word == "$end" { @expected = :command }
+    :code_for(value) => {
+      @set(word, value)
+      @expected = :command
+    }
+  }
+}
+
+// ## Keywords
+
+fn Reader.read_keyword(edit self, word: [u8]) {
+  @expected = match word {
+    "$scope" => :declaration_word(:scope)
+    "$upscope" => :declaration_word(:upscope)
+    "$var" => :declaration_word(:variable)
+    "$timescale" => :declaration_word(:timescale)
+    "$enddefinitions" => :declaration_word(:end_definitions)
+    // These only surround ordinary changes.
+    "$dumpvars" | "$dumpall" | "$dumpon" | "$dumpoff" | "$end" => :command
+    else => :skipped_word
+  }
+
+  if @expected is :declaration_word(_) and not @is_in_header {
+    fail @malformed("a declaration comes after $enddefinitions")
+  }
+}
+
+fn Reader.read_declaration_word(edit self, declaration: Declaration, word: [u8]) {
+  // A variable's code can be any word, even $end.
+  is_code = declaration is :variable and @words.size == 2
+  if word != "$end" or is_code {
+    if @words.size == max_declaration_words { fail @malformed("a declaration has no $end") }
+    @words.push(copy word)
+    return
+  }
+
+  words = replace(edit @words, [])
+  match declaration {
+    :scope => @open_scope(words)
+    :upscope => @path.truncate(@scope_starts.pop() else fail @malformed("no scope is open"))
+    :variable => @declare(words)
+    :timescale =>
+      @timescale = timescale_of(words) else fail @malformed("the $timescale isn't a time")
+    :end_definitions => @is_in_header = false
+  }
+
+  @expected = :command
+}
+
+fn timescale_of(words: [List<u8>]) -> Text? {
+  text = words.join([])
+  if text.size > 16 or not text.all(byte => byte.is_digit() or byte.is_letter() or byte == '.') {
+    return none
+  }
+
+  text.utf8()
+}
+
+fn Reader.open_scope(edit self, words: [List<u8>]) {
+  [_kind, name] = words else fail @malformed("a $scope needs a kind and a name")
+  @scope_starts.push(@path.size)
+  @path.extend(name)
+  @path.push('.')
+  if @path.size > max_path_bytes { fail @malformed("a scope's path is over 64 KiB") }
+}
+
+fn Reader.declare(edit self, words: [List<u8>]) {
+  if words.size < 4 or words[1].to_u64() is none {
+    fail @malformed("a $var needs a kind, a width, a code and a name")
+  }
+
+  code = words[2]
+  reference = words[3..].join([])
+  slot = @slots_by_name.get(concat([@path, without_bit_range(reference)])) else return
+  if @codes[slot] is some(earlier) {
+    if earlier != code {
+      fail @malformed("a sampled signal's name is used for two signals")
+    }
+
+    return
+  }
+
+  @codes[slot] = code
+  @slots_by_code.get_or_insert(code, []).push(slot)
+}
+
+// data[7:0] is the signal data, but data[3] is a signal of its own.
+fn without_bit_range(reference: [u8]) -> [u8] {
+  at = reference.find_last('[') else return reference
+  if reference.ends_with("]") and reference[at..].has(':') { reference[..at] } else { reference }
+}
+
+// ## Changes
+
+fn Reader.read_change(edit self, word: [u8], on_change: OnChange) {
+  if @is_in_header { fail @malformed("this isn't a VCD declaration") }
+
+  rest = word[1..]
+  match word[0] {
+    '#' => {
+      time = rest.to_u64() else fail @malformed("a time isn't a 64-bit number")
+      if time < @time { fail @malformed("time goes backward") }
+      if time > @time { @end_time_step(on_change) }
+      @time = time
+    }
+    'b' | 'B' => @expected = :code_for(@value_of(rest))
+    'r' | 'R' | 's' | 'S' => @expected = :code_for(none)  // a real or a string
+    else => {
+      value = @value_of(word[..1])
+      if rest.is_empty() { fail @malformed("a value has no code") }
+      @set(rest, value)
+    }
+  }
+}
+
+// Beside Verilog's x and z, these are what a VHDL simulator writes for a std_logic.
+const unknown_bits = ascii_set("xXzZuUwWlLhH-")
+
+// The value is none if a bit is unknown, or the number needs more than 64 bits.
+fn Reader.value_of(self, bits: [u8]) -> Value {
+  if bits.is_empty() { fail @malformed("a value has no bits") }
+
+  var number: u64 = 0, is_number = true
+  for bit in bits {
+    if bit == '0' or bit == '1' {
+      if number >> 63 != 0 { is_number = false }
+      number = (number <<% 1) | u64(bit - '0')
+    } else if unknown_bits.has(bit) {
+      is_number = false
+    } else {
+      fail @malformed("this isn't a value or a time")
+    }
+  }
+
+  if is_number { number } else { none }
+}
+
+fn Reader.set(edit self, code: [u8], value: Value) {
+  slots = @slots_by_code.get(code) else return
+  for slot in slots { @now[slot] = value }
+  @has_changes = true
+}
+
+fn Reader.end_time_step(edit self, on_change: OnChange) {
+  if not @has_changes { return }
+  on_change(@time, @before, @now)
+  for slot, value in @now { @before[slot] = value }
+  @has_changes = false
+}
