@@ -1,0 +1,31 @@
+import ./tally { tally_of }
+
+test "a run with no illegal sample is accepted, if its trace is well formed" {
+  tallies: List<Tally> = [tally_of([(0, 1), (2, 0), (0, 0)])]
+  expect decide(tallies, true) == :accepted([tallies[0].counts])
+  expect decide(tallies, false) == :unreadable
+}
+
+test "a failed run names each group's first illegal sample, earliest first" {
+  tallies: List<Tally> = [tally_of([(0, 1), (1, 0)]), tally_of([(0, 1)]), tally_of([(3, 99)])]
+  expect decide(tallies, each(true, false)) == :failed([
+    IllegalSample {
+      group: "alu",
+      time: 0,
+      values: [
+        SampledValue { signal: "top.op", value: 3, bin: "reserved", kind: :illegal },
+        SampledValue { signal: "top.b", value: 99, bin: none, kind: none },
+      ],
+      rules: [],
+    },
+    IllegalSample {
+      group: "alu",
+      time: 1,
+      values: [
+        SampledValue { signal: "top.op", value: 1, bin: "div", kind: :counted },
+        SampledValue { signal: "top.b", value: 0, bin: "zero", kind: :counted },
+      ],
+      rules: ["div_by_zero"],
+    },
+  ])
+}
