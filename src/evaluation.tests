@@ -1,0 +1,151 @@
+import ./cover { alu, group_of }
+import ./tally { Counts }
+
+const header: Str = """
+  $timescale 1ns $end $scope module top $end
+  $var wire 1 c clk $end $var wire 2 o op [1:0] $end $var wire 8 b b [7:0] $end
+  $upscope $end $enddefinitions $end
+
+  """
+
+// A trace for the group alu, in which each op and b is sampled at the times 5, 15, 25 and so on.
+pub fn trace_of(samples: [(Int, Int)]) -> Text {
+  var trace: Text = header
+  for at, (op, b) in samples {
+    trace.add("#{at * 10}\n0c\nb{op.to_radix(2, 1)} o\nb{b.to_radix(2, 1)} b\n#{at * 10 + 5}\n1c\n")
+  }
+
+  trace
+}
+
+fn evaluate(definitions: [Text], trace: Str, chunk_size: Size = 1 << 20) -> Outcome {
+  var evaluation = Evaluation(definitions.map(definition => group_of(definition)))
+  for chunk in trace.bytes.chunks(chunk_size) { evaluation.add(chunk) }
+  evaluation.finish()
+}
+
+test "a sample doesn't see a change at the time of its edge, whichever is written first" {
+  edge = each("#5 b11 o 1c", "#5 1c b11 o")
+  outcome = evaluate([alu], header + "#0 0c b1 o b1 b " + edge)
+  expect outcome.verdict is :accepted([counts]) and counts.bins == [[0, 1, 0, 0], [0, 1, 0]]
+}
+
+test "a clock that comes out of x has no edge" {
+  expect evaluate([alu], header + "#0 1c #5 xc #6 1c #7 0c #8 zc #9 1c").groups[0].samples == 0
+}
+
+test "a missing signal is reported, and the group's others are still watched" {
+  outcome =
+    evaluate([alu.replace("top.b", "top.c"), alu.replace("top.clk", "clk")], trace_of([(3, 1)]))
+  expect outcome.groups == [
+    GroupSummary { name: "alu", samples: 1, missing_signals: ["top.c"] },
+    GroupSummary { name: "alu", samples: 0, missing_signals: ["clk"] },
+  ]
+
+  expect outcome.verdict is :failed([sample]) and sample.time == 5
+}
+
+test "a malformed trace isn't accepted, and doesn't hide an earlier illegal sample" {
+  damage = each("#90 oops", "#90 b1")
+  expect evaluate([alu], trace_of([(0, 1)]) + damage).verdict is :unreadable
+  expect evaluate([alu], trace_of([(1, 0)]) + damage).verdict is :failed([_])
+}
+
+// ## A model
+// It's written from the spec and from alu's definition, and calls none of the code.
+
+type Op = Int where 0 <= it <= 3
+type ChunkSize = Size where 1 <= it <= 40
+type Change = toggle | clock_unknown | op(Op) | op_unknown | b(u8) | advance
+data Wires { clock: Int? = none, op: Int? = none, b: Int? = none }
+
+// Returns the trace, and the wires at the end of each unit of its time.
+fn simulate_design(changes: [Change]) -> (Text, List<Wires>) {
+  var trace: Text = header, wires = Wires {}, history = List<Wires>()
+  for change in changes {
+    match change {
+      :toggle => {
+        level = if wires.clock == 0 { 1 } else { 0 }
+        wires.clock = level
+        history.push(wires)
+        trace.add("{level}c #{history.size} ")
+      }
+      :clock_unknown => {
+        wires.clock = none
+        trace.add("xc ")
+      }
+      :op(op) => {
+        wires.op = op
+        trace.add("b{op.to_radix(2, 1)} o ")
+      }
+      :op_unknown => {
+        wires.op = none
+        trace.add("b1x o ")
+      }
+      :b(b) => {
+        wires.b = Int(b)
+        trace.add("b{Int(b).to_radix(2, 8)} b ")
+      }
+      :advance => {
+        history.push(wires)
+        trace.add("#{history.size} ")
+      }
+    }
+  }
+
+  history.push(wires)
+  (trace, history)
+}
+
+fn bin_of_b(b: Int?) -> Int? {
+  match try b {
+    0 => 0
+    1..=15 => 1
+    128..=255 => 2
+    else => none
+  }
+}
+
+test "a run agrees with a plain model" (
+  changes: List<Change>,
+  is_rising: Bool,
+  chunk_size: ChunkSize,
+) {
+  (trace, history) = simulate_design(changes)
+  (from, to) = if is_rising { (0, 1) } else { (1, 0) }
+  var samples = List<(Int, Wires)>()
+  for time in 1..history.size {
+    if history[time - 1].clock == from and history[time].clock == to {
+      samples.push((time, history[time - 1]))
+    }
+  }
+
+  definition = if is_rising {
+    copy alu
+  } else {
+    alu.replace(`"clock"`, `"edge": "falling", "clock"`)
+  }
+
+  found = evaluate([definition], trace, chunk_size).verdict
+  if samples.first_where(((_, at)) => at.op == 3 or (at.op == 1 and at.b == 0))
+      is some((time, wires)) {
+    expect found is :failed([sample])
+      and Int(sample.time) == time
+      and sample.values.map(each => each.value.map(n => Int(n))) == [wires.op, wires.b]
+    return
+  }
+
+  expect found == :accepted([
+    Counts {
+      samples: samples.size,
+      bins: [
+        List.filled_by(4, op => samples.count(((_, at)) => at.op == op)),
+        List.filled_by(3, bin => samples.count(((_, at)) => bin_of_b(at.b) == bin)),
+      ],
+      cross_bins: List.filled_by(
+        12,
+        n => samples.count(((_, at)) => at.op == n / 3 and bin_of_b(at.b) == n % 3),
+      ),
+    },
+  ])
+}
