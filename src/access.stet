@@ -68,3 +68,19 @@ pub fn projects(project: Tenant) -> sql.Writable<Projects> { Projects.writable(p
 pub fn projects_of(caller: SignedIn<Text>) -> sql.Rows<Projects> {
   Projects.readable_in(Members.tenants_of(caller.owner()))
 }
+
+pub type Groups {}
+
+// Counts are kept by the positions of a group's bins, so its definition never changes.
+Groups is tables.OfTenant {
+  name = "cover_group"
+  tenant_column = "project_id"
+  fixed = ["definition"]
+}
+
+pub Groups is row_ids.Table {
+  Key = Int
+  fn column() -> row_ids.Column { Groups.whole().ids_in("id") }
+}
+
+pub fn groups(project: Tenant) -> sql.Writable<Groups> { Groups.writable(project) }

@@ -19,5 +19,19 @@ pub Migrations is db.Schema {
     session_sql.create_table,
     owned.create_memberships_table,
     db.step("create_project", "create table project (id text primary key, name text not null)"),
+    db.step(
+      "create_cover_group",
+      """
+        create table cover_group (
+          project_id text not null references project,
+          id bigserial primary key,
+          name text not null,
+          definition text not null,
+          cross_bins bigint not null,
+          is_retired boolean not null default false,
+          unique (project_id, id));
+        create unique index cover_group_by_name on cover_group (project_id, name) where not is_retired
+        """,
+    ),
   ]
 }

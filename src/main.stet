@@ -13,11 +13,13 @@ import server/session_sql
 import ./access
 import ./accounts
 import ./database
+import ./groups
 import ./projects
 
 fn add_routes(edit router: http.Router<Text>) {
   accounts.add_routes(edit router)
   projects.add_routes(edit router)
+  groups.add_routes(edit router)
   router.health("/healthz", () => true)
 }
 

@@ -37,3 +37,8 @@ pub fn id_of(name: Str) -> Text { try_login(name, password_of(name)).text_at("id
 pub fn new_project(engineer: TestClient, name: Str) -> Text {
   "/projects/{engineer.post("/projects", named(name)).text_at("id")}"
 }
+
+// Returns the new group's path.
+pub fn new_group(engineer: TestClient, project: Str, definition: Str) -> Text {
+  "{project}/groups/{engineer.post("{project}/groups", definition).int_at("id")}"
+}

@@ -1,0 +1,75 @@
+// Engineers define a project's cover groups, and retire those that they no longer want sampled.
+import error
+import json { Json }
+import sql { Row }
+import server/db { Page, Tx }
+import server/http { Created }
+import server/owned
+import server/row
+import server/row_ids { Id }
+import server/verbs { Verbs }
+import ./access { Engineer, Groups }
+import ./cover { Definition, Group }
+
+pub fn add_routes(edit router: http.Router<Text>) {
+  router.query("GET /projects/:project/groups", list_groups)
+  router.query("GET /projects/:project/groups/:group", show_group)
+  router.change("POST /projects/:project/groups/:group/retire", retire_group)
+
+  // This works out the kind of every cross bin.
+  router.with(
+    http.Options { cpu: 2s },
+    slow => slow.change("POST /projects/:project/groups", add_group),
+  )
+}
+
+// Every run is sampled for all of its project's groups at once, so these limit a run's memory.
+const max_groups = 500
+const max_cross_bins = 1_000_000
+
+data Summary is Json, Row { id: Id<Groups>, name: Text, cross_bins: Int, is_retired: Bool }
+data InUse is Row { groups: Int, cross_bins: Int }
+
+fn add_group(engineer: Engineer, edit tx: Tx, definition: Definition) -> Created<Summary> {
+  cross_bins = Group(definition).cross_kinds.size
+  groups = access.groups(engineer.project)
+  in_use = row.required(tx.one<InUse>("""
+    select count(*) as groups, coalesce(sum(cross_bins), 0)::bigint as cross_bins
+    from {groups} where not is_retired
+    """))
+
+  if in_use.groups >= max_groups or in_use.cross_bins + cross_bins > max_cross_bins {
+    fail error.conflict(
+      "a project samples at most {max_groups} groups, with {max_cross_bins} cross bins in all",
+      code: "over_quota",
+    )
+  }
+
+  added = tx.execute_one<Summary>("""
+    insert into {groups} (name, definition, cross_bins)
+    values ({definition.name}, {json.AsText(definition)}, {cross_bins})
+    on conflict (project_id, name) where not is_retired do nothing returning *
+    """)
+
+  Created(added else fail error.conflict("another group has that name", code: "name_taken"))
+}
+
+fn list_groups(engineer: Engineer, edit tx: Tx, paging: owned.Wanted<100>) -> Page<Summary> {
+  tx.page<Summary>(access.groups(engineer.project), "id", paging.page())
+}
+
+data Stored is Row { id: Int, definition: json.AsText<Definition> }
+
+pub fn definition_of(edit tx: Tx, project: owned.Tenant, group: Int) -> Definition {
+  error.found(tx.find<Stored>(access.groups(project), group)).definition.value
+}
+
+fn show_group(engineer: Engineer, edit tx: Tx, group: Int) -> Definition {
+  definition_of(edit tx, engineer.project, group)
+}
+
+fn retire_group(engineer: Engineer, edit tx: Tx, group: Int) {
+  tx.must_change(
+    "update {access.groups(engineer.project)} set is_retired = true where id = {group}"
+  )
+}
