@@ -3,6 +3,7 @@
 
 import json { Json }
 import sql { Row }
+import server/api_keys_sql
 import server/auth
 import server/db { Tx }
 import server/http { SignedIn }
@@ -15,12 +16,19 @@ import ./database
 
 // ## Callers
 
+// An engineer sends a session's token, and a runner sends a key. The library refuses a key on any
+// route that doesn't ask for one.
 pub fn sign_in(request: http.SignInRequest) -> auth.SignIn<Text> {
-  members_sql.identify_caller(request, database.accounts)
+  by_session = members_sql.identify_caller(request, database.accounts)
+  if by_session is not :unknown { return by_session }
+  api_keys_sql.by_api_key(request.bearer(), members_sql.account_of)
 }
 
 // Everyone in a project has this one role.
 pub const engineer_role: Str = "engineer"
+
+// Every key has this one scope.
+pub const upload_scope: Str = "upload"
 
 pub data Membership is Row { role: Text }
 pub type Members = tables.Seats<Membership>
@@ -28,13 +36,13 @@ pub type Members = tables.Seats<Membership>
 pub data InProject { project: Text }
 
 // A member of the project in the path. Anyone else gets 404. In a change, the project is locked.
-pub check Engineer { pub project: Tenant }
+pub check Engineer { pub project: Tenant, pub caller: SignedIn<Text> }
 
 pub Engineer is verbs.Caller<Text> {
   checks = ["member"]
   fn admit(take by: SignedIn<Text>, given: InProject, edit tx: Tx) -> Engineer {
     (project, _) = Members.admit_in(edit tx, by.owner(), given.project)
-    Engineer { project }
+    Engineer { project, caller: by }
   }
 }
 

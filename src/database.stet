@@ -1,4 +1,5 @@
 // The tables, and how accounts are kept.
+import server/api_keys_sql
 import server/db
 import server/idempotency_sql
 import server/members_sql
@@ -33,5 +34,7 @@ pub Migrations is db.Schema {
         create unique index cover_group_by_name on cover_group (project_id, name) where not is_retired
         """,
     ),
+    api_keys_sql.create_table,
+    api_keys_sql.membership_foreign_key,
   ]
 }

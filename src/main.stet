@@ -15,11 +15,13 @@ import ./accounts
 import ./database
 import ./groups
 import ./projects
+import ./runner_keys
 
 fn add_routes(edit router: http.Router<Text>) {
   accounts.add_routes(edit router)
   projects.add_routes(edit router)
   groups.add_routes(edit router)
+  runner_keys.add_routes(edit router)
   router.health("/healthz", () => true)
 }
 

@@ -42,3 +42,13 @@ pub fn new_project(engineer: TestClient, name: Str) -> Text {
 pub fn new_group(engineer: TestClient, project: Str, definition: Str) -> Text {
   "{project}/groups/{engineer.post("{project}/groups", definition).int_at("id")}"
 }
+
+pub fn try_new_key(engineer: TestClient, project: Str, password: Str) -> Reply {
+  body = json.object().text("label", "farm of {engineer.name}").text("password", password).finish()
+  engineer.post("{project}/keys", body)
+}
+
+pub fn new_runner(engineer: TestClient, project: Str) -> TestClient {
+  key = try_new_key(engineer, project, password_of(engineer.name)).text_at("key")
+  as_user("runner of {engineer.name}").with_header("authorization", "Bearer {key}")
+}
