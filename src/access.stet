@@ -7,6 +7,7 @@ import server/api_keys_sql
 import server/auth
 import server/db { Tx }
 import server/http { SignedIn }
+import server/jobs_sql
 import server/members_sql
 import server/owned { Tenant }
 import server/row_ids
@@ -44,6 +45,14 @@ pub Engineer is verbs.Caller<Text> {
     (project, _) = Members.admit_in(edit tx, by.owner(), given.project)
     Engineer { project, caller: by }
   }
+}
+
+// A route that has these `caller_kinds` takes runners' keys, and has to call `admit_runner`.
+pub const runner_kinds: [auth.Kind] = ["scoped"]
+
+// Fails with 404 if the caller's key is for another project.
+pub fn admit_runner(caller: SignedIn<Text>, project: Str) -> Tenant {
+  api_keys_sql.tenant<Membership>(caller, project, upload_scope).0
 }
 
 // ## Tables
@@ -92,3 +101,39 @@ pub Groups is row_ids.Table {
 }
 
 pub fn groups(project: Tenant) -> sql.Writable<Groups> { Groups.writable(project) }
+
+pub type Runs {}
+
+Runs is tables.OfTenant {
+  name = "run"
+  tenant_column = "project_id"
+}
+
+pub fn runs(project: Tenant) -> sql.Writable<Runs> { Runs.writable(project) }
+
+pub type Traces {}
+
+Traces is tables.OfTenant {
+  name = "trace"
+  tenant_column = "project_id"
+}
+
+pub fn traces(project: Tenant) -> sql.Writable<Traces> { Traces.writable(project) }
+
+// Deletes every project's traces as their times come, until the server stops.
+pub fn delete_due_traces() {
+  jobs_sql.times(Traces.whole(), "delete_at", key: "id").when_due_as_owner(delete_trace)
+}
+
+fn delete_trace(project: Tenant, edit tx: Tx, id: Str) {
+  tx.must_change("delete from {traces(project)} where id = {id}::bigint")
+}
+
+pub type TraceChunks {}
+
+TraceChunks is tables.OfTenant {
+  name = "trace_chunk"
+  tenant_column = "project_id"
+}
+
+pub fn trace_chunks(project: Tenant) -> sql.Writable<TraceChunks> { TraceChunks.writable(project) }

@@ -2,6 +2,7 @@
 import server/api_keys_sql
 import server/db
 import server/idempotency_sql
+import server/jobs_sql
 import server/members_sql
 import server/owned
 import server/session_sql
@@ -36,5 +37,38 @@ pub Migrations is db.Schema {
     ),
     api_keys_sql.create_table,
     api_keys_sql.membership_foreign_key,
+    jobs_sql.create_calls_table,
+    db.step(
+      "create_trace",
+      """
+        create table trace (
+          project_id text not null references project,
+          id bigserial primary key,
+          delete_at timestamptz,
+          unique (project_id, id));
+        create index trace_by_delete_at on trace (delete_at, id) where delete_at is not null;
+        create table trace_chunk (
+          project_id text not null,
+          trace_id bigint not null,
+          position bigint not null,
+          bytes bytea not null,
+          primary key (project_id, trace_id, position),
+          foreign key (project_id, trace_id) references trace (project_id, id) on delete cascade)
+        """,
+    ),
+    db.step(
+      "create_run",
+      """
+        create table run (
+          project_id text not null references project,
+          id bigserial primary key,
+          name text not null,
+          trace_sha256 text not null,
+          uploaded_at timestamptz not null default now(),
+          status text not null default 'queued',
+          unique (project_id, id),
+          unique (project_id, name))
+        """,
+    ),
   ]
 }

@@ -16,12 +16,15 @@ import ./database
 import ./groups
 import ./projects
 import ./runner_keys
+import ./uploads
 
 fn add_routes(edit router: http.Router<Text>) {
   accounts.add_routes(edit router)
   projects.add_routes(edit router)
   groups.add_routes(edit router)
   runner_keys.add_routes(edit router)
+  uploads.add_routes(edit router)
+  router.background(access.delete_due_traces)
   router.health("/healthz", () => true)
 }
 

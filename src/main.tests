@@ -1,9 +1,11 @@
 // The scenes in the .tests files run the real server beside an empty database, on a simulated
 // network and clock. This file has what they share.
 import json
+import multipart
 import server/db { Schema }
 import server/scenarios { Reply, TestClient, anonymous, as_user }
 import server/test_db
+import ./cover { alu }
 
 pub fn with_server(scene: fn()) {
   admin = ["ADMIN_NAME=admin", "ADMIN_PASSWORD={password_of("admin")}"]
@@ -51,4 +53,23 @@ pub fn try_new_key(engineer: TestClient, project: Str, password: Str) -> Reply {
 pub fn new_runner(engineer: TestClient, project: Str) -> TestClient {
   key = try_new_key(engineer, project, password_of(engineer.name)).text_at("key")
   as_user("runner of {engineer.name}").with_header("authorization", "Bearer {key}")
+}
+
+// A project that has the group alu, with an engineer and a runner. The texts are paths.
+pub data Bench { engineer: TestClient, runner: TestClient, project: Text, group: Text }
+
+pub fn new_bench(engineer: TestClient) -> Bench {
+  project = new_project(engineer, "project of {engineer.name}")
+  group = new_group(engineer, project, alu)
+  Bench { engineer, runner: new_runner(engineer, project), project, group }
+}
+
+pub fn send_form(client: TestClient, project: Str, parts: [multipart.Part]) -> Reply {
+  form = multipart.encode(parts)
+  client.with_header("content-type", form.content_type)
+    .call_with_bytes("POST", "{project}/runs", form.body)
+}
+
+pub fn Bench.upload(self, name: Str, trace: Str) -> Reply {
+  send_form(@runner, @project, [:field("name", name), :file("trace", "dump.vcd", "", trace)])
 }
