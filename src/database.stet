@@ -1,6 +1,7 @@
 // The tables, and how accounts are kept.
 import server/api_keys_sql
 import server/db
+import server/db_rules
 import server/idempotency_sql
 import server/jobs_sql
 import server/members_sql
@@ -66,9 +67,12 @@ pub Migrations is db.Schema {
           trace_sha256 text not null,
           uploaded_at timestamptz not null default now(),
           status text not null default 'queued',
+          report text,
           unique (project_id, id),
-          unique (project_id, name))
+          unique (project_id, name));
+        create index run_by_status on run (project_id, status, id)
         """,
     ),
+    db_rules.on_update("run_is_judged_once", "run", "old.status = 'queued'"),
   ]
 }

@@ -16,7 +16,9 @@ import ./database
 import ./groups
 import ./projects
 import ./runner_keys
+import ./runs
 import ./uploads
+import ./worker
 
 fn add_routes(edit router: http.Router<Text>) {
   accounts.add_routes(edit router)
@@ -24,6 +26,8 @@ fn add_routes(edit router: http.Router<Text>) {
   groups.add_routes(edit router)
   runner_keys.add_routes(edit router)
   uploads.add_routes(edit router)
+  runs.add_routes(edit router)
+  router.background(worker.run)
   router.background(access.delete_due_traces)
   router.health("/healthz", () => true)
 }

@@ -3,7 +3,7 @@
 import json
 import multipart
 import server/db { Schema }
-import server/scenarios { Reply, TestClient, anonymous, as_user }
+import server/scenarios { Reply, TestClient, anonymous, as_user, becomes_true }
 import server/test_db
 import ./cover { alu }
 
@@ -72,4 +72,15 @@ pub fn send_form(client: TestClient, project: Str, parts: [multipart.Part]) -> R
 
 pub fn Bench.upload(self, name: Str, trace: Str) -> Reply {
   send_form(@runner, @project, [:field("name", name), :file("trace", "dump.vcd", "", trace)])
+}
+
+// Waits for a run to be evaluated, and returns it with its report.
+pub fn Bench.outcome_of(self, run: Int) -> Reply {
+  path = "{@project}/runs/{run}"
+  expect becomes_true(15m, () => @engineer.get(path).text_at("status") != "queued")
+  @engineer.get(path)
+}
+
+pub fn Bench.run(self, name: Str, trace: Str) -> Reply {
+  @outcome_of(@upload(name, trace).int_at("id"))
 }

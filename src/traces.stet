@@ -41,6 +41,18 @@ pub fn save(project: Tenant, source: fn() -> List<u8>? fails error.Error) -> Sav
   }
 }
 
+// Gives `add` the trace's chunks in order. No connection is held while it works on one.
+pub fn read(project: Tenant, id: Int, add: fn([u8]) fails error.Error) {
+  chunks = access.trace_chunks(project)
+  var position = 0
+  while db.one<List<u8>>(
+    "select bytes from {chunks} where trace_id = {id} and position = {position}"
+  ) is some(chunk) {
+    add(chunk)
+    position += 1
+  }
+}
+
 pub fn keep(edit tx: Tx, project: Tenant, id: Int) {
   tx.must_change("update {access.traces(project)} set delete_at = null where id = {id}")
 }

@@ -10,6 +10,7 @@ import server/row
 import server/verbs { Verbs }
 import ./access
 import ./traces
+import ./worker
 
 const max_trace_bytes = 1 << 30
 
@@ -57,6 +58,7 @@ fn add_run(edit tx: Tx, project: Tenant, name: RunName, trace: traces.Saved) -> 
 
   if added is some(id) {
     traces.keep(edit tx, project, trace.id)
+    worker.add_job(edit tx, project, id, trace.id)
     return id
   }
 

@@ -1,0 +1,81 @@
+// Evaluates uploaded runs in the background. Nothing is saved until a trace has been read to its
+// end, so after a crash any copy of the server can start it again.
+import error
+import json { Json }
+import tasks
+import server/db { Tx }
+import server/jobs { Job }
+import server/jobs_sql { Queue }
+import server/owned { Tenant }
+import ./access
+import ./cover { Group }
+import ./evaluation { Evaluation, Outcome }
+import ./groups
+import ./runs
+import ./traces
+
+// `groups` are those that the project had when the upload ended.
+data Work { run: Int, trace: Int, groups: List<Int> }
+Work is Json { is_saved = true }
+
+type Evaluations {}
+
+Evaluations is Queue<Tenant> {
+  name = "evaluations"
+  Value = Work
+}
+
+pub fn add_job(edit tx: Tx, project: Tenant, run: Int, trace: Int) {
+  in_use = tx.all<Int>("select id from {access.groups(project)} where not is_retired order by id")
+  Evaluations {}.add(edit tx, project, Work { run, trace, groups: in_use })
+}
+
+pub fn run() {
+  options = jobs.Options {
+    give_up: :not_ever,
+    max_concurrent: 8,
+    try_timeout: 6h,
+    limits: tasks.Limits { cpu: :total(1h) },
+  }
+
+  // The queue itself never gives up, so that the run can be marked as abandoned.
+  patience = jobs.Options { give_up: :after_tries(20) }
+  Evaluations {}.run(
+    :exact,
+    (project: Tenant, job: Job<Work>) => jobs_sql.unless_given_up(
+      job,
+      patience,
+      () => evaluate(project, job.value),
+    ),
+    save,
+    options,
+  )
+}
+
+// Requests on this core get a turn after each piece of this size.
+const bytes_per_turn = 8 << 10
+
+fn evaluate(project: Tenant, work: Work) -> Outcome {
+  var evaluation = Evaluation(work.groups.map(id => {
+    Group(db.snapshot(tx => groups.definition_of(edit tx, project, id)))
+  }))
+
+  traces.read(project, work.trace, chunk => {
+    for piece in chunk.chunks(bytes_per_turn) {
+      evaluation.add(piece)
+      if not tasks.yield_now() { fail error.unavailable("the evaluation was canceled") }
+    }
+  })
+
+  evaluation.finish()
+}
+
+// This is the transaction that ends the job, so it commits once for each run.
+fn save(project: Tenant, edit tx: Tx, work: Work, ending: jobs_sql.Outcome<Outcome>) {
+  match ending {
+    :answered(outcome) => runs.save_outcome(edit tx, project, work.run, outcome)
+    :unknown => runs.abandon(edit tx, project, work.run)
+  }
+
+  traces.discard(edit tx, project, work.trace)
+}
