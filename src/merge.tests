@@ -1,0 +1,15 @@
+import ./signals { Value }
+import ./tally { tally_of }
+
+test "the sum of two runs' counts is what one run of all their samples would count" (
+  first: List<(Value, Value)>,
+  second: List<(Value, Value)>,
+) {
+  expect sum(tally_of(first).counts, tally_of(second).counts) == tally_of(first + second).counts
+}
+
+test "only an accepted run contributes" {
+  expect contribution(verdict.decide([tally_of([(0, 1)])], true)).size == 1
+  expect contribution(verdict.decide([tally_of([(0, 1)])], false)).is_empty()
+  expect contribution(verdict.decide([tally_of([(0, 1)]), tally_of([(3, 1)])], true)).is_empty()
+}
