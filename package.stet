@@ -8,3 +8,6 @@ limits src/main.stet
   // One file says which rows a statement can reach. Plain SQL can reach any (stet doc POSTGRES).
   only src/access may use server/tables
   nobody may use db.unchecked
+
+  // One file keeps the totals, and takes the lock that they need.
+  only src/totals may use src/access.totals, src/access.run_counts

@@ -137,3 +137,21 @@ TraceChunks is tables.OfTenant {
 }
 
 pub fn trace_chunks(project: Tenant) -> sql.Writable<TraceChunks> { TraceChunks.writable(project) }
+
+pub type RunCounts {}
+
+RunCounts is tables.OfTenant {
+  name = "run_counts"
+  tenant_column = "project_id"
+}
+
+pub fn run_counts(project: Tenant) -> sql.Writable<RunCounts> { RunCounts.writable(project) }
+
+pub type Totals {}
+
+Totals is tables.OfTenant {
+  name = "total"
+  tenant_column = "project_id"
+}
+
+pub fn totals(project: Tenant) -> sql.Writable<Totals> { Totals.writable(project) }

@@ -21,7 +21,15 @@ pub Migrations is db.Schema {
     members_sql.create_table,
     session_sql.create_table,
     owned.create_memberships_table,
-    db.step("create_project", "create table project (id text primary key, name text not null)"),
+    db.step(
+      "create_project",
+      """
+        create table project (
+          id text primary key,
+          name text not null,
+          night_starts_at_hour integer not null)
+        """,
+    ),
     db.step(
       "create_cover_group",
       """
@@ -66,13 +74,41 @@ pub Migrations is db.Schema {
           name text not null,
           trace_sha256 text not null,
           uploaded_at timestamptz not null default now(),
+          night date not null,
           status text not null default 'queued',
           report text,
           unique (project_id, id),
           unique (project_id, name));
-        create index run_by_status on run (project_id, status, id)
+        create index run_by_status on run (project_id, status, id);
+        create index run_by_night on run (project_id, night, id)
         """,
     ),
     db_rules.on_update("run_is_judged_once", "run", "old.status = 'queued'"),
+    db.step(
+      "create_counts",
+      """
+        create table run_counts (
+          project_id text not null,
+          run_id bigint not null,
+          group_id bigint not null,
+          counts text not null,
+          primary key (project_id, run_id, group_id),
+          foreign key (project_id, run_id) references run (project_id, id),
+          foreign key (project_id, group_id) references cover_group (project_id, id));
+        create table total (
+          project_id text not null,
+          group_id bigint not null,
+          night date not null,
+          runs bigint not null,
+          counts text not null,
+          primary key (project_id, group_id, night),
+          foreign key (project_id, group_id) references cover_group (project_id, id))
+        """,
+    ),
+    db_rules.on_insert(
+      "only_accepted_runs_count",
+      "run_counts",
+      "exists (select 1 from run where run.id = new.run_id and run.status = 'accepted')",
+    ),
   ]
 }

@@ -3,7 +3,9 @@
 import json
 import multipart
 import server/db { Schema }
-import server/scenarios { Reply, TestClient, anonymous, as_user, becomes_true }
+import server/scenarios {
+  Reply, TestClient, anonymous, as_user, becomes_true, day, kill, start, wait,
+}
 import server/test_db
 import ./cover { alu }
 
@@ -83,4 +85,11 @@ pub fn Bench.outcome_of(self, run: Int) -> Reply {
 
 pub fn Bench.run(self, name: Str, trace: Str) -> Reply {
   @outcome_of(@upload(name, trace).int_at("id"))
+}
+
+// Time passes quickest while the server is off.
+pub fn skip_days(count: Int) {
+  kill()
+  wait(day * count)
+  start([])
 }

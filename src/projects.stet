@@ -2,10 +2,11 @@
 import error
 import json { Json }
 import sql { Row }
+import time { Date }
 import server/db { Page, Tx }
 import server/http { Created, SignedIn }
 import server/members_sql
-import server/owned
+import server/owned { Tenant }
 import server/row
 import server/row_ids { Id }
 import server/verbs { Verbs }
@@ -21,18 +22,24 @@ pub fn add_routes(edit router: http.Router<Text>) {
 
 type ProjectName = Text where 1 <= it.char_count() <= 200
 
-data NewProject is Json { name: ProjectName }
-data Project is Json, Row { id: Id<Projects>, name: Text }
+// A night is the 24 hours from `night_starts_at_hour`, in UTC.
+data NewProject is Json { name: ProjectName, night_starts_at_hour: time.Hour = 12 }
+data Project is Json, Row { id: Id<Projects>, name: Text, night_starts_at_hour: Int }
 
 fn add_project(caller: SignedIn<Text>, edit tx: Tx, new: NewProject) -> Created<Project> {
   project = owned.create_tenant(edit tx, caller.owner(), access.engineer_role)
-  Created(
-    row.required(
-      tx.execute_one<Project>(
-        "insert into {access.projects(project)} (name) values ({new.name}) returning *"
-      )
-    )
-  )
+  Created(row.required(tx.execute_one<Project>("""
+    insert into {access.projects(project)} (name, night_starts_at_hour)
+    values ({new.name}, {new.night_starts_at_hour}) returning *
+    """)))
+}
+
+// A night goes by the date on which it starts.
+pub fn current_night(edit tx: Tx, project: Tenant) -> Date {
+  row.required(tx.one<Date>("""
+    select (now() at time zone 'UTC' - make_interval(hours => night_starts_at_hour))::date
+    from {access.projects(project)}
+    """))
 }
 
 fn list_projects(caller: SignedIn<Text>, paging: owned.Wanted<100>) -> Page<Project> {

@@ -3,6 +3,7 @@ import error
 import format
 import json { Json }
 import sql { Row }
+import time { Date }
 import server/db { Page, Tx }
 import server/http
 import server/owned { Tenant }
@@ -58,8 +59,8 @@ pub fn abandon(edit tx: Tx, project: Tenant, run: Int) {
   tx.must_change("update {access.runs(project)} set status = {Status.abandoned} where id = {run}")
 }
 
-data Run is Json, Row { id: Int, name: Text, uploaded_at: Moment, status: Status }
-data Filter is http.Query { status: Status? = none, name: Text? = none }
+data Run is Json, Row { id: Int, name: Text, uploaded_at: Moment, night: Date, status: Status }
+data Filter is http.Query { status: Status? = none, name: Text? = none, night: Date? = none }
 
 fn list_runs(
   engineer: Engineer,
@@ -70,6 +71,7 @@ fn list_runs(
   var rows = access.runs(engineer.project).read_only()
   if filter.status is some(status) { rows = rows.where("status = {status}") }
   if filter.name is some(name) { rows = rows.where("name = {name}") }
+  if filter.night is some(night) { rows = rows.where("night = {night}") }
   tx.page<Run>(rows, "id desc", paging.page())
 }
 

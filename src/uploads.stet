@@ -9,6 +9,7 @@ import server/owned { Tenant }
 import server/row
 import server/verbs { Verbs }
 import ./access
+import ./projects
 import ./traces
 import ./worker
 
@@ -51,14 +52,15 @@ data Earlier is Row { id: Int, trace_sha256: Text }
 // Returns the run's id. A runner that got no reply sends its run again, and that's the same run.
 fn add_run(edit tx: Tx, project: Tenant, name: RunName, trace: traces.Saved) -> Int {
   runs = access.runs(project)
+  night = projects.current_night(edit tx, project)
   added = tx.execute_one<Int>("""
-    insert into {runs} (name, trace_sha256) values ({name}, {trace.sha256})
+    insert into {runs} (name, trace_sha256, night) values ({name}, {trace.sha256}, {night})
     on conflict (project_id, name) do nothing returning id
     """)
 
   if added is some(id) {
     traces.keep(edit tx, project, trace.id)
-    worker.add_job(edit tx, project, id, trace.id)
+    worker.add_job(edit tx, project, id, night, trace.id)
     return id
   }
 

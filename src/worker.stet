@@ -3,6 +3,7 @@
 import error
 import json { Json }
 import tasks
+import time { Date }
 import server/db { Tx }
 import server/jobs { Job }
 import server/jobs_sql { Queue }
@@ -12,10 +13,11 @@ import ./cover { Group }
 import ./evaluation { Evaluation, Outcome }
 import ./groups
 import ./runs
+import ./totals
 import ./traces
 
 // `groups` are those that the project had when the upload ended.
-data Work { run: Int, trace: Int, groups: List<Int> }
+data Work { run: Int, night: Date, trace: Int, groups: List<Int> }
 Work is Json { is_saved = true }
 
 type Evaluations {}
@@ -25,9 +27,9 @@ Evaluations is Queue<Tenant> {
   Value = Work
 }
 
-pub fn add_job(edit tx: Tx, project: Tenant, run: Int, trace: Int) {
+pub fn add_job(edit tx: Tx, project: Tenant, run: Int, night: Date, trace: Int) {
   in_use = tx.all<Int>("select id from {access.groups(project)} where not is_retired order by id")
-  Evaluations {}.add(edit tx, project, Work { run, trace, groups: in_use })
+  Evaluations {}.add(edit tx, project, Work { run, night, trace, groups: in_use })
 }
 
 pub fn run() {
@@ -73,7 +75,10 @@ fn evaluate(project: Tenant, work: Work) -> Outcome {
 // This is the transaction that ends the job, so it commits once for each run.
 fn save(project: Tenant, edit tx: Tx, work: Work, ending: jobs_sql.Outcome<Outcome>) {
   match ending {
-    :answered(outcome) => runs.save_outcome(edit tx, project, work.run, outcome)
+    :answered(outcome) => {
+      runs.save_outcome(edit tx, project, work.run, outcome)
+      totals.add_run(edit tx, project, work.run, work.night, work.groups, outcome.verdict)
+    }
     :unknown => runs.abandon(edit tx, project, work.run)
   }
 
