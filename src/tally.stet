@@ -10,7 +10,7 @@ pub data Counts { samples: Int, bins: List<List<Int>>, cross_bins: List<Int> }
 pub Counts is Json { is_saved = true }
 
 pub fn Counts.zero(group: Group) -> Counts {
-  claim fits(result, group) and result.samples == 0
+  claim result.fits(group) and result.samples == 0
   claim every hits in result.bins {
     every count in hits { count == 0 }
   }
@@ -24,10 +24,10 @@ pub fn Counts.zero(group: Group) -> Counts {
   }
 }
 
-pub spec fn fits(counts: Counts, group: Group) -> Bool {
-  counts.cross_bins.size == group.cross_kinds.size
-    and counts.bins.size == group.signals.size
-    and every at in 0..counts.bins.size { counts.bins[at].size == group.signals[at].bins.size }
+pub fn Counts.fits(self, group: Group) -> Bool {
+  @cross_bins.size == group.cross_kinds.size
+    and @bins.size == group.signals.size
+    and every at in 0..@bins.size { @bins[at].size == group.signals[at].bins.size }
 }
 
 // `values` has one for each of the group's signals. `time` is in the trace's own unit.
@@ -39,7 +39,7 @@ pub type Tally {
   pub readonly first_illegal: Sample? = none,
   pub readonly seen: ProofOnly<List<Sample>> = proof_only([]),
 }
-  claim fits(@counts, @group) and @counts.samples == @seen.size
+  claim @counts.fits(@group) and @counts.samples == @seen.size
 
   // A bin's count is the number of samples whose value it holds.
   claim every at in 0..@group.signals.size {
