@@ -15,6 +15,7 @@ import ./accounts
 import ./database
 import ./groups
 import ./projects
+import ./reports
 import ./runner_keys
 import ./runs
 import ./uploads
@@ -27,6 +28,7 @@ fn add_routes(edit router: http.Router<Text>) {
   runner_keys.add_routes(edit router)
   uploads.add_routes(edit router)
   runs.add_routes(edit router)
+  reports.add_routes(edit router)
   router.background(worker.run)
   router.background(access.delete_due_traces)
   router.health("/healthz", () => true)

@@ -14,6 +14,14 @@ pub data Total { runs: Int, counts: Counts }
 
 data Stored is Row { runs: Int, counts: json.AsText<Counts> }
 
+// Returns what one run added to a group's totals, if it added anything.
+pub fn of_run(edit tx: Tx, project: Tenant, group: Int, run: Int) -> Total? {
+  counts = try tx.one<json.AsText<Counts>>(
+    "select counts from {access.run_counts(project)} where run_id = {run} and group_id = {group}"
+  )
+  Total { runs: 1, counts: counts.value }
+}
+
 // Returns a group's totals at the end of a night. It has none before its first accepted run.
 pub fn through(edit tx: Tx, project: Tenant, group: Int, night: Date) -> Total? {
   stored = try tx.one<Stored>("""

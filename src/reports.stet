@@ -1,0 +1,143 @@
+// What engineers see of a group's coverage.
+import error
+import json { Json }
+import time { Date }
+import server/db { Tx }
+import server/http
+import server/owned { Tenant }
+import server/verbs { Verbs }
+import ./access { Engineer }
+import ./cover { Group }
+import ./coverage { Figures }
+import ./cross
+import ./groups
+import ./projects
+import ./signals { Kind }
+import ./tally { Counts }
+import ./totals { Total }
+
+pub fn add_routes(edit router: http.Router<Text>) {
+  // These work out the kind of every cross bin.
+  router.with(http.Options { cpu: 2s }, slow => {
+    slow.query("GET /projects/:project/groups/:group/coverage", show_coverage)
+    slow.query("GET /projects/:project/groups/:group/cross-bins", list_cross_bins)
+  })
+}
+
+// Which counts to show. It's the totals so far, unless this names an earlier night or one run.
+data Scope is http.Query { night: Date? = none, run: Int? = none }
+
+fn load(edit tx: Tx, project: Tenant, id: Int, scope: Scope) -> (Group, Total) {
+  group = Group(groups.definition_of(edit tx, project, id))
+  if scope.run is some(run) {
+    if scope.night is not none {
+      fail error.bad_request("give a night or a run, but not both")
+    }
+
+    total = totals.of_run(edit tx, project, id, run)
+      else fail error.not_found("that run added nothing to this group")
+    return (group, total)
+  }
+
+  night = scope.night else projects.current_night(edit tx, project)
+  total = totals.through(edit tx, project, id, night)
+    else Total { runs: 0, counts: Counts.zero(group) }
+  (group, total)
+}
+
+// ## Figures
+
+data BinView is Json { name: Text, kind: Kind, hits: Int }
+data SignalView is Json { name: Text, hit: Int, total: Int, bins: List<BinView> }
+
+data CoverageView is Json {
+  name: Text,
+  runs: Int,
+  samples: Int,
+  hit: Int,
+  total: Int,
+  cross: Figures,
+  signals: List<SignalView>,
+}
+
+fn show_coverage(engineer: Engineer, edit tx: Tx, group: Int, scope: Scope) -> CoverageView {
+  (found, total) = load(edit tx, engineer.project, group, scope)
+  measured = coverage.measure(found, total.counts)
+  var signals = List<SignalView>()
+  for at, signal in found.signals {
+    bins = List.filled_by(signal.bins.size, bin => BinView {
+      name: signal.bins[bin].name,
+      kind: signal.bins[bin].kind,
+      hits: total.counts.bins[at][bin],
+    })
+
+    figures = measured.signals[at]
+    signals.push(SignalView { name: signal.name, hit: figures.hit, total: figures.total, bins })
+  }
+
+  CoverageView {
+    name: found.name,
+    runs: total.runs,
+    samples: total.counts.samples,
+    hit: measured.overall.hit,
+    total: measured.overall.total,
+    cross: measured.cross,
+    signals,
+  }
+}
+
+// ## Cross bins
+
+type PageSize = Int where 1 <= it <= 1_000
+
+// `after` is the last page's `next`.
+pub data Paging is http.Query { after: Size? = none, limit: PageSize = 100 }
+pub data BinPage<T> { items: List<T>, next: Int? }
+pub BinPage<T: Json> is Json
+
+// `numbers` are those of some cross bins, in order.
+pub fn Paging.page<T: Owned>(self, numbers: [Int], view: fn(Int) -> T) -> BinPage<T> {
+  rest = numbers[numbers.partition_point(number => @after is some(last) and number <= last)..]
+  shown = rest.first_items(@limit)
+  BinPage {
+    items: shown.map(number => view(number)),
+    next: if rest.size > shown.size { shown.last() } else { none },
+  }
+}
+
+// Returns the name of each signal's bin in a cross bin, by the signal's name.
+pub fn bins_in(group: Group, number: Int) -> Map<Text, Text> {
+  require 0 <= number < group.cross_kinds.size
+
+  var names = Map<Text, Text>()
+  for at, pick in cross.picks(group.signals, number) {
+    names[group.signals[at].name] = group.signals[at].bins[pick].name
+  }
+
+  names
+}
+
+data Filter is http.Query { only_empty: Bool = false }
+data CrossBinView is Json { bins: Map<Text, Text>, kind: Kind, hits: Int }
+
+fn list_cross_bins(
+  engineer: Engineer,
+  edit tx: Tx,
+  group: Int,
+  scope: Scope,
+  filter: Filter,
+  paging: Paging,
+) -> BinPage<CrossBinView> {
+  (found, total) = load(edit tx, engineer.project, group, scope)
+  numbers = if filter.only_empty {
+    coverage.empty_cross_bins(found, total.counts)
+  } else {
+    List.filled_by(found.cross_kinds.size, number => number)
+  }
+
+  paging.page(numbers, number => CrossBinView {
+    bins: bins_in(found, number),
+    kind: found.cross_kinds[number],
+    hits: total.counts.cross_bins[number],
+  })
+}
