@@ -69,6 +69,20 @@ pub fn empty_cross_bins(group: Group, counts: Counts) -> List<Int> {
   empty
 }
 
+// Returns the positions of the bins that count, and that have hits on one side only.
+pub fn changed_bins(kinds: [Kind], before: [Int], after: [Int]) -> List<Int> {
+  require before.size == kinds.size and after.size == kinds.size
+  claim result == range_list(0, kinds.size)
+    .filter(at => kinds[at] is :counted and (before[at] > 0) != (after[at] > 0))
+
+  var changed = List<Int>()
+  for at, kind in kinds {
+    if kind is :counted and (before[at] > 0) != (after[at] > 0) { changed.push(at) }
+  }
+
+  changed
+}
+
 // However the rules are written, a cross bin that contains an ignored or illegal bin doesn't count.
 pub proof fn excluded_bins_never_count_in_a_cross(group: Group, number: Size, at: Size) {
   require number < group.cross_kinds.size and at < group.signals.size

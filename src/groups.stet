@@ -28,17 +28,17 @@ const max_groups = 500
 const max_cross_bins = 1_000_000
 
 data Summary is Json, Row { id: Id<Groups>, name: Text, cross_bins: Int, is_retired: Bool }
-data InUse is Row { groups: Int, cross_bins: Int }
+data Usage is Row { groups: Int, cross_bins: Int }
 
 fn add_group(engineer: Engineer, edit tx: Tx, definition: Definition) -> Created<Summary> {
   cross_bins = Group(definition).cross_kinds.size
   groups = access.groups(engineer.project)
-  in_use = row.required(tx.one<InUse>("""
+  used = row.required(tx.one<Usage>("""
     select count(*) as groups, coalesce(sum(cross_bins), 0)::bigint as cross_bins
     from {groups} where not is_retired
     """))
 
-  if in_use.groups >= max_groups or in_use.cross_bins + cross_bins > max_cross_bins {
+  if used.groups >= max_groups or used.cross_bins + cross_bins > max_cross_bins {
     fail error.conflict(
       "a project samples at most {max_groups} groups, with {max_cross_bins} cross bins in all",
       code: "over_quota",
@@ -56,6 +56,11 @@ fn add_group(engineer: Engineer, edit tx: Tx, definition: Definition) -> Created
 
 fn list_groups(engineer: Engineer, edit tx: Tx, paging: owned.Wanted<100>) -> Page<Summary> {
   tx.page<Summary>(access.groups(engineer.project), "id", paging.page())
+}
+
+// Returns the ids of the groups that aren't retired.
+pub fn in_use(edit tx: Tx, project: owned.Tenant) -> List<Int> {
+  tx.all<Int>("select id from {access.groups(project)} where not is_retired order by id")
 }
 
 data Stored is Row { id: Int, definition: json.AsText<Definition> }

@@ -12,6 +12,7 @@ import server/session
 import server/session_sql
 import ./access
 import ./accounts
+import ./comparison
 import ./database
 import ./groups
 import ./projects
@@ -29,6 +30,7 @@ fn add_routes(edit router: http.Router<Text>) {
   uploads.add_routes(edit router)
   runs.add_routes(edit router)
   reports.add_routes(edit router)
+  comparison.add_routes(edit router)
   router.background(worker.run)
   router.background(access.delete_due_traces)
   router.health("/healthz", () => true)

@@ -46,6 +46,25 @@ fn add_each(one: [Int], other: [Int]) -> List<Int> {
   List.filled_by(one.size, at => one[at] + other[at])
 }
 
+// Returns what was added to `earlier` to make `total`.
+pub fn difference(total: Counts, earlier: Counts) -> Counts {
+  require have_same_shape(total, earlier)
+  claim have_same_shape(result, total)
+  claim every counter: Counter {
+    count_at(result, counter) == count_at(total, counter) - count_at(earlier, counter)
+  }
+
+  Counts {
+    samples: total.samples - earlier.samples,
+    bins: List.filled_by(total.bins.size, at => subtract_each(total.bins[at], earlier.bins[at])),
+    cross_bins: subtract_each(total.cross_bins, earlier.cross_bins),
+  }
+}
+
+fn subtract_each(one: [Int], other: [Int]) -> List<Int> {
+  List.filled_by(one.size, at => one[at] - other[at])
+}
+
 // ## The totals are the sum of the accepted runs
 // The server keeps these in its database, and never loads all of the runs. This is the same step on
 // values, for the group at one position in the runs' counts.

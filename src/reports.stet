@@ -13,7 +13,6 @@ import ./cross
 import ./groups
 import ./projects
 import ./signals { Kind }
-import ./tally { Counts }
 import ./totals { Total }
 
 pub fn add_routes(edit router: http.Router<Text>) {
@@ -40,8 +39,7 @@ fn load(edit tx: Tx, project: Tenant, id: Int, scope: Scope) -> (Group, Total) {
   }
 
   night = scope.night else projects.current_night(edit tx, project)
-  total = totals.through(edit tx, project, id, night)
-    else Total { runs: 0, counts: Counts.zero(group) }
+  total = totals.through(edit tx, project, id, group, night)
   (group, total)
 }
 

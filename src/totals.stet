@@ -1,11 +1,13 @@
 // Each group's running totals. A group has a row for each night on which it had an accepted run,
 // with the sum of the runs of that night and all earlier ones.
+import error
 import json
 import sql { Row }
 import time { Date }
 import server/db { Tx }
 import server/owned { Tenant }
 import ./access
+import ./cover { Group }
 import ./merge
 import ./tally { Counts }
 import ./verdict { Verdict }
@@ -22,8 +24,23 @@ pub fn of_run(edit tx: Tx, project: Tenant, group: Int, run: Int) -> Total? {
   Total { runs: 1, counts: counts.value }
 }
 
-// Returns a group's totals at the end of a night. It has none before its first accepted run.
-pub fn through(edit tx: Tx, project: Tenant, group: Int, night: Date) -> Total? {
+// Returns a group's totals at the end of a night. `id` is the group's.
+pub fn through(edit tx: Tx, project: Tenant, id: Int, group: Group, night: Date) -> Total {
+  latest(edit tx, project, id, night) else Total { runs: 0, counts: Counts.zero(group) }
+}
+
+// Returns the sum of one night's runs alone.
+pub fn during(edit tx: Tx, project: Tenant, id: Int, group: Group, night: Date) -> Total {
+  total = through(edit tx, project, id, group, night)
+  earlier = through(edit tx, project, id, group, night_before(night))
+  Total { runs: total.runs - earlier.runs, counts: merge.difference(total.counts, earlier.counts) }
+}
+
+pub fn night_before(night: Date) -> Date {
+  night.plus_days(-1) else fail error.bad_request("that night is too long ago")
+}
+
+fn latest(edit tx: Tx, project: Tenant, group: Int, night: Date) -> Total? {
   stored = try tx.one<Stored>("""
     select runs, counts from {access.totals(project)}
     where group_id = {group} and night <= {night} order by night desc limit 1
@@ -62,7 +79,7 @@ pub fn add_run(
 }
 
 fn add_to_night(edit tx: Tx, project: Tenant, group: Int, night: Date, counts: Counts) {
-  total = match through(edit tx, project, group, night) {
+  total = match latest(edit tx, project, group, night) {
     some(before) => Total { runs: before.runs + 1, counts: merge.sum(before.counts, counts) }
     none => Total { runs: 1, counts }
   }

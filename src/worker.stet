@@ -8,7 +8,6 @@ import server/db { Tx }
 import server/jobs { Job }
 import server/jobs_sql { Queue }
 import server/owned { Tenant }
-import ./access
 import ./cover { Group }
 import ./evaluation { Evaluation, Outcome }
 import ./groups
@@ -28,7 +27,7 @@ Evaluations is Queue<Tenant> {
 }
 
 pub fn add_job(edit tx: Tx, project: Tenant, run: Int, night: Date, trace: Int) {
-  in_use = tx.all<Int>("select id from {access.groups(project)} where not is_retired order by id")
+  in_use = groups.in_use(edit tx, project)
   Evaluations {}.add(edit tx, project, Work { run, night, trace, groups: in_use })
 }
 

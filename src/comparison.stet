@@ -1,0 +1,145 @@
+// Compares tonight's totals with last night's, or any night's with another's.
+import json { Json }
+import time { Date }
+import server/db { Tx }
+import server/http
+import server/owned { Tenant }
+import server/verbs { Verbs }
+import ./access { Engineer }
+import ./cover { Group }
+import ./coverage { Figures }
+import ./groups
+import ./projects
+import ./reports { BinPage, Paging }
+import ./tally { Counts }
+import ./totals { Total }
+
+pub fn add_routes(edit router: http.Router<Text>) {
+  // These work out the kind of every cross bin.
+  router.with(http.Options { cpu: 2s }, slow => {
+    slow.query("GET /projects/:project/comparison", compare_project)
+    slow.query("GET /projects/:project/groups/:group/comparison", compare_group)
+  })
+}
+
+// Running totals can only gain bins. With `own_runs_only`, each side has just its own night's runs,
+// which also shows the bins that are no longer hit.
+data Wanted is http.Query {
+  night: Date? = none,
+  against: Date? = none,
+  own_runs_only: Bool = false,
+}
+
+data Nights { before: Date, after: Date, own_runs_only: Bool }
+
+fn Wanted.nights(self, edit tx: Tx, project: Tenant) -> Nights {
+  after = @night else projects.current_night(edit tx, project)
+  Nights { before: @against else totals.night_before(after), after, own_runs_only: @own_runs_only }
+}
+
+data Sides { group: Group, before: Total, after: Total }
+
+fn load(edit tx: Tx, project: Tenant, id: Int, nights: Nights) -> Sides {
+  group = Group(groups.definition_of(edit tx, project, id))
+  if nights.own_runs_only {
+    before = totals.during(edit tx, project, id, group, nights.before)
+    after = totals.during(edit tx, project, id, group, nights.after)
+    return Sides { group, before, after }
+  }
+
+  before = totals.through(edit tx, project, id, group, nights.before)
+  after = totals.through(edit tx, project, id, group, nights.after)
+  Sides { group, before, after }
+}
+
+data Summary is Json { night: Date, runs: Int, samples: Int, hit: Int, total: Int, cross: Figures }
+
+fn summarize(group: Group, night: Date, total: Total) -> Summary {
+  measured = coverage.measure(group, total.counts)
+  Summary {
+    night,
+    runs: total.runs,
+    samples: total.counts.samples,
+    hit: measured.overall.hit,
+    total: measured.overall.total,
+    cross: measured.cross,
+  }
+}
+
+// ## Every group that's in use
+
+data GroupSummary is Json { id: Int, name: Text, before: Summary, after: Summary }
+data ProjectComparison is Json { groups: List<GroupSummary> }
+
+fn compare_project(engineer: Engineer, edit tx: Tx, wanted: Wanted) -> ProjectComparison {
+  nights = wanted.nights(edit tx, engineer.project)
+  var summaries = List<GroupSummary>()
+  for id in groups.in_use(edit tx, engineer.project) {
+    Sides { group, before, after } = load(edit tx, engineer.project, id, nights)
+    summaries.push(GroupSummary {
+      id,
+      name: group.name,
+      before: summarize(group, nights.before, before),
+      after: summarize(group, nights.after, after),
+    })
+  }
+
+  ProjectComparison { groups: summaries }
+}
+
+// ## One group, with the bins that only one side hit
+
+data ChangedBin is Json { signal: Text, bin: Text, hits_before: Int, hits_after: Int }
+data ChangedCrossBin is Json { bins: Map<Text, Text>, hits_before: Int, hits_after: Int }
+
+data GroupComparison is Json {
+  name: Text,
+  before: Summary,
+  after: Summary,
+  changed_bins: List<ChangedBin>,
+  changed_cross_bins: BinPage<ChangedCrossBin>,
+}
+
+fn compare_group(
+  engineer: Engineer,
+  edit tx: Tx,
+  group: Int,
+  wanted: Wanted,
+  paging: Paging,
+) -> GroupComparison {
+  nights = wanted.nights(edit tx, engineer.project)
+  Sides { group: found, before, after } = load(edit tx, engineer.project, group, nights)
+  changed =
+    coverage.changed_bins(found.cross_kinds, before.counts.cross_bins, after.counts.cross_bins)
+  GroupComparison {
+    name: found.name,
+    before: summarize(found, nights.before, before),
+    after: summarize(found, nights.after, after),
+    changed_bins: changed_signal_bins(found, before.counts, after.counts),
+    changed_cross_bins: paging.page(changed, number => ChangedCrossBin {
+      bins: reports.bins_in(found, number),
+      hits_before: before.counts.cross_bins[number],
+      hits_after: after.counts.cross_bins[number],
+    }),
+  }
+}
+
+fn changed_signal_bins(group: Group, before: Counts, after: Counts) -> List<ChangedBin> {
+  var changed = List<ChangedBin>()
+  for at, signal in group.signals {
+    for bin in coverage.changed_bins(
+      signal.bins.map(each => each.kind),
+      before.bins[at],
+      after.bins[at],
+    ) {
+      changed.push(ChangedBin {
+        signal: signal.name,
+        bin: signal.bins[bin].name,
+        hits_before: before.bins[at][bin],
+        hits_after: after.bins[at][bin],
+      })
+    }
+  }
+
+  changed
+}

@@ -1,0 +1,78 @@
+import server/scenarios { wait }
+import ./cover { alu }
+import ./evaluation { trace_of }
+import ./main { Bench, logged_in, new_bench, new_group, new_runner, skip_days, with_server }
+import ./reports { combinations }
+
+with scenarios
+
+// The clock starts on 2027-03-01 at 09:00, so the two nights are those of 02-28 and 03-01.
+fn bench_after_two_nights() -> Bench {
+  bench = new_bench(logged_in("admin"))
+  _ = bench.run("a", trace_of([(0, 1), (0, 200)]))
+  skip_days(1)
+  _ = bench.run("b", trace_of([(0, 1), (1, 1), (1, 1), (2, 1)]))
+  _ = bench.run("failed", trace_of([(1, 200), (3, 1)]))
+  bench
+}
+
+test "tonight's totals are compared with last night's" {
+  with_server(() => {
+    bench = bench_after_two_nights()
+    compared = bench.engineer.get("{bench.group}/comparison")
+    expect compared.json_at("before")
+      == `{"night":"2027-02-28","runs":1,"samples":2,"hit":5,"total":9,"cross":{"hit":2,"total":4}}`
+    expect compared.json_at("after")
+      == `{"night":"2027-03-01","runs":2,"samples":6,"hit":7,"total":9,"cross":{"hit":3,"total":4}}`
+    expect compared.json_at("changed_bins")
+      == `[{"signal":"top.op","bin":"div","hits_before":0,"hits_after":2}]`
+    expect compared.json_at("changed_cross_bins.items")
+      == `[{"bins":{"top.op":"div","top.b":"small"},"hits_before":0,"hits_after":2}]`
+
+    project = bench.engineer.get("{bench.project}/comparison")
+    expect project.int_at("groups.size") == 1
+    for side in ["before", "after"] {
+      expect project.json_at("groups.0.{side}") == compared.json_at(side)
+    }
+  })
+}
+
+test "comparing the nights' own runs shows the bins that are no longer hit" {
+  with_server(() => {
+    bench = bench_after_two_nights()
+    compared = bench.engineer.get("{bench.group}/comparison?own_runs_only=true")
+    expect compared.int_at("after.runs") == 1 and compared.int_at("after.samples") == 4
+    expect combinations(compared, "changed_cross_bins.") == ["add×large", "div×small"]
+    expect compared.int_at("changed_cross_bins.items.0.hits_after") == 0
+  })
+}
+
+test "any two nights can be compared, even those with no runs" {
+  with_server(() => {
+    bench = bench_after_two_nights()
+    path = "{bench.group}/comparison"
+    far_apart = bench.engineer.get("{path}?night=9999-12-31&against=2000-01-01")
+    expect far_apart.int_at("before.runs") == 0 and far_apart.int_at("after.runs") == 2
+
+    quiet = bench.engineer.get("{path}?night=2027-03-05")
+    expect quiet.int_at("before.runs") == 2 and quiet.int_at("changed_bins.size") == 0
+    expect bench.engineer.get("{path}?night=2027-03-05&own_runs_only=true").int_at("after.hit") == 0
+    expect bench.engineer.get("{path}?night={each("0000-01-01", "0001-01-01")}").status() == 400
+  })
+}
+
+test "a project's night starts at the hour that it chose" {
+  with_server(() => {
+    engineer = logged_in("admin")
+    added = engineer.post("/projects", `{"name": "cpu", "night_starts_at_hour": 10}`)
+    project = "/projects/{added.text_at("id")}"
+    group = new_group(engineer, project, alu)
+    bench = Bench { engineer, runner: new_runner(engineer, project), project, group }
+
+    wait(59m)
+    expect bench.run("a", trace_of([])).text_at("night") == "2027-02-28"
+    wait(1m)
+    expect bench.run("b", trace_of([])).text_at("night") == "2027-03-01"
+    expect engineer.get("{project}/runs?night=2027-02-28").int_at("items.size") == 1
+  })
+}
