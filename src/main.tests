@@ -67,7 +67,7 @@ pub fn new_bench(engineer: TestClient) -> Bench {
 }
 
 pub fn send_form(client: TestClient, project: Str, parts: [multipart.Part]) -> Reply {
-  form = multipart.encode(parts)
+  form = multipart.encode(parts) catch e { panic("the test made a bad form: {e}") }
   client.with_header("content-type", form.content_type)
     .call_with_bytes("POST", "{project}/runs", form.body)
 }

@@ -1,0 +1,54 @@
+import server/access_test { Customer }
+import server/scenarios
+import server/test_db
+import ./cover { alu }
+import ./evaluation { trace_of }
+import ./main { Bench, add_engineer, id_of, logged_in, new_bench, new_group, with_server }
+
+with scenarios
+
+fn set_up_team(name: Str) -> Customer {
+  bench = new_bench(add_engineer(name))
+  Bench { engineer, runner, project, group: _ } = bench
+  definition = alu
+    .replace(`"alu"`, "\"group of {name}\", \"edge\": \"rising\"")
+    .replace("small", "small-{name}")
+
+  group = new_group(engineer, project, definition)
+  run = bench.run("run of {name}", trace_of([(0, 1)])).int_at("id")
+  for view in ["coverage", "cross-bins"] {
+    expect engineer.get("{group}/{view}?run={run}").status() == 200
+  }
+
+  _ = bench.run("failed run of {name}", trace_of([(3, 1)]))
+
+  leaver = add_engineer("{name}-leaver")
+  membership = "{project}/members/{id_of("{name}-leaver")}"
+  expect engineer.put(membership, "").status() == 204
+
+  Customer {
+    people: [engineer, runner],
+    staff: [logged_in("admin")],
+    staff_only: ["/accounts/*"],
+    refused: [(runner, "/projects/* except /projects/:project/runs")],
+    leavers: [(leaver, engineer.new_request("DELETE", membership, ""))],
+  }
+}
+
+// This finds each route by itself, including any that's added later, and fails if one team can see
+// or change another's project.
+test "each route keeps projects apart" {
+  set_time_limit(10m)
+  access_test.run(
+    with_server,
+    set_up_team,
+    [
+      // These pick a page of the caller's own group. The test would take them for ids.
+      :shared_input("GET /projects/:project/groups/:group/cross-bins", "after"),
+      :shared_input("GET /projects/:project/groups/:group/cross-bins", "limit"),
+      // Accounts are the whole company's, and a project may take on any of them.
+      :shared_input("PUT /projects/:project/members/:id", "id"),
+    ],
+    read_rows: test_db.rows,
+  )
+}
