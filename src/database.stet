@@ -47,6 +47,7 @@ pub Migrations is db.Schema {
     api_keys_sql.create_table,
     api_keys_sql.membership_foreign_key,
     jobs_sql.create_calls_table,
+    // A trace is short-lived, and compressing it would take longer than the rest of its upload.
     db.step(
       "create_trace",
       """
@@ -62,7 +63,8 @@ pub Migrations is db.Schema {
           position bigint not null,
           bytes bytea not null,
           primary key (project_id, trace_id, position),
-          foreign key (project_id, trace_id) references trace (project_id, id) on delete cascade)
+          foreign key (project_id, trace_id) references trace (project_id, id) on delete cascade);
+        alter table trace_chunk alter bytes set storage external
         """,
     ),
     db.step(

@@ -13,13 +13,14 @@ import ./projects
 import ./traces
 import ./worker
 
-const max_trace_bytes = 1 << 30
+// A trace of 1 GiB, and room for the rest of the form.
+const max_form_bytes = (1 << 30) + (1 << 20)
 
 pub fn add_routes(edit router: http.Router<Text>) {
   options = http.Options {
     caller_kinds: access.runner_kinds,
     stream_body: true,
-    max_body: max_trace_bytes + (1 << 20),  // with room for the rest of the form
+    max_body: max_form_bytes,
     time_limit: traces.upload_time_limit,
   }
 
@@ -33,8 +34,7 @@ data Receipt is Json { id: Int }
 
 fn upload(caller: SignedIn<Text>, edit out: http.Stream, project: Str, request: Request) {
   tenant = access.admit_runner(caller, project)
-  var form =
-    multipart.form(request.header("content-type"), max_files: 1, max_bytes: max_trace_bytes)
+  var form = multipart.form(request.header("content-type"), max_files: 1)
   file = form.next_file(() => out.next_chunk(request))
   if file?.field_name != "trace" { fail error.bad_request("the form needs a file called trace") }
 

@@ -34,7 +34,7 @@ pub fn add_job(edit tx: Tx, project: Tenant, run: Int, night: Date, trace: Int) 
 pub fn run() {
   options = jobs.Options {
     give_up: :not_ever,
-    max_concurrent: 8,
+    max_concurrent: 4,  // on each core
     try_timeout: 6h,
     limits: tasks.Limits { cpu: :total(1h) },
   }

@@ -1,0 +1,113 @@
+"""What the scripts here share. They run the built server on a real database."""
+import http.client
+import json
+import os
+import subprocess
+import time
+
+PORT = int(os.environ["PORT"])
+PASSWORD = "the admin's password"
+
+
+def send(method, path, body=None, headers={}):
+    connection = http.client.HTTPConnection("127.0.0.1", PORT, timeout=300)
+    connection.request(method, path, body, headers)
+    response = connection.getresponse()
+    return response.status, json.loads(response.read() or "null")
+
+
+def wait_for(test, seconds=300):
+    deadline = time.monotonic() + seconds
+    while not test():
+        assert time.monotonic() < deadline, "waited too long"
+        time.sleep(0.1)
+
+
+def is_listening():
+    try:
+        http.client.HTTPConnection("127.0.0.1", PORT).connect()
+        return True
+    except ConnectionRefusedError:
+        return False
+
+
+class Server:
+    def __enter__(self):
+        self.start()
+        return self
+
+    def __exit__(self, *_):
+        self.kill()
+
+    def start(self):
+        settings = {**os.environ, "ADMIN_NAME": "admin", "ADMIN_PASSWORD": PASSWORD}
+        self.process = subprocess.Popen([os.environ["PROGRAM"]], env=settings, stderr=open("server.log", "a"))
+        wait_for(is_listening, 60)
+
+    def kill(self):
+        self.process.kill()
+        self.process.wait()
+
+
+class Project:
+    def __init__(self):
+        self.token = ""
+        self.path = ""
+        self.token = self.call("POST", "/login", {"name": "admin", "password": PASSWORD})["token"]
+        self.path = "/projects/" + self.call("POST", "/projects", {"name": "cpu"})["id"]
+        self.key = self.call("POST", "/keys", {"label": "farm", "password": PASSWORD})["key"]
+
+    def try_call(self, method, path, body=None):
+        headers = {"content-type": "application/json"}
+        if self.token:
+            headers["authorization"] = "Bearer " + self.token
+        text = body and json.dumps(body, separators=(",", ":"))
+        return send(method, self.path + path, text, headers)
+
+    def call(self, method, path, body=None):
+        status, reply = self.try_call(method, path, body)
+        assert status < 300, (path, status, reply)
+        return reply
+
+    def upload(self, name, pieces):
+        part = '--edge\r\ncontent-disposition: form-data; name='
+        head = f'{part}"name"\r\n\r\n{name}\r\n{part}"trace"; filename="t.vcd"\r\n\r\n'
+
+        def form():
+            yield head.encode()
+            yield from pieces
+            yield b"\r\n--edge--\r\n"
+
+        headers = {"authorization": "Bearer " + self.key, "content-type": "multipart/form-data; boundary=edge"}
+        status, reply = send("POST", self.path + "/runs", form(), headers)
+        assert status == 202, (status, reply)
+        return reply["id"]
+
+    def wait_for_runs(self):
+        wait_for(lambda: not self.call("GET", "/runs?status=queued&limit=1")["items"])
+
+
+def group(name, bin_counts, rules=()):
+    """Its signals are s0, s1 and so on, and each of their bins holds the value that it's named for."""
+    signals = [
+        {"name": f"s{at}", "bins": [{"name": str(n), "ranges": [{"low": n, "high": n}]} for n in range(count)]}
+        for at, count in enumerate(bin_counts)
+    ]
+    return {"name": name, "clock": "clk", "signals": signals, "cross_rules": list(rules)}
+
+
+HEADER = (
+    "$var wire 1 c clk $end\n"
+    + "".join(f"$var wire 8 {at} s{at} $end\n" for at in range(5))
+    + "$enddefinitions $end\n"
+).encode()
+
+
+def cycles(count, prefix=""):
+    """In cycle n, s0 to s4 hold n's five decimal digits. Each time begins with `prefix`."""
+    return "".join(
+        f"#{prefix}{n:05}0\n0c\n"
+        + "".join(f"b{int(digit):b} {at}\n" for at, digit in enumerate(f"{n:05}"))
+        + f"#{prefix}{n:05}5\n1c\n"
+        for n in range(count)
+    ).encode()
