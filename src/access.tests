@@ -11,7 +11,7 @@ fn set_up_team(name: Str) -> Customer {
   bench = new_bench(add_engineer(name))
   Bench { engineer, runner, project, group: _ } = bench
   definition = alu
-    .replace(`"alu"`, "\"group of {name}\", \"edge\": \"rising\"")
+    .replace(`"alu"`, "\"group of {name}\", \"edge\": \"falling\"")
     .replace("small", "small-{name}")
 
   group = new_group(engineer, project, definition)

@@ -2,6 +2,7 @@
 // network and clock. This file has what they share.
 import json
 import multipart
+import sql
 import server/db { Schema }
 import server/scenarios {
   Reply, TestClient, anonymous, as_user, becomes_true, day, kill, start, wait,
@@ -92,4 +93,11 @@ pub fn skip_days(count: Int) {
   kill()
   wait(day * count)
   start([])
+}
+
+// Sends a statement that the server itself never would.
+pub fn change_database(statement: Sql) {
+  with db.Pool = db.new_pool(), db.Db = test_db.of_scene() {
+    _ = db.execute(db.unchecked(statement))
+  }
 }

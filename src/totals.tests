@@ -1,8 +1,9 @@
 import tasks
 import server/scenarios { wait }
 import server/test_db
+import ./cover { alu }
 import ./evaluation { trace_of }
-import ./main { logged_in, new_bench, skip_days, with_server }
+import ./main { change_database, logged_in, new_group, new_bench, skip_days, with_server }
 
 with scenarios
 
@@ -51,11 +52,13 @@ test "a run that's evaluated late is added to its own night and to each later on
     skip_days(1)
 
     // The database refuses to save this run's outcome until the next night's run is in.
-    change_schema("alter table run add constraint hold check (name <> 'late' or status = 'queued')")
+    change_database(
+      "alter table run add constraint hold check (name <> 'late' or status = 'queued')"
+    )
     late = bench.upload("late", trace_of([(0, 200)])).int_at("id")
     skip_days(1)
     _ = bench.run("last", trace_of([(1, 1)]))
-    change_schema("alter table run drop constraint hold")
+    change_database("alter table run drop constraint hold")
 
     expect bench.outcome_of(late).text_at("night") == "2027-03-01"
     expect stored_totals() == [
@@ -69,7 +72,7 @@ test "a run that's evaluated late is added to its own night and to each later on
 test "a run that can never be saved is abandoned, and adds nothing" {
   with_server(() => {
     bench = new_bench(logged_in("admin"))
-    change_schema("alter table total add check (false)")
+    change_database("alter table total add check (false)")
     run = bench.upload("a", trace_of([(0, 1)])).int_at("id")
     wait(4h)
     expect bench.outcome_of(run).text_at("status") == "abandoned"
@@ -77,8 +80,37 @@ test "a run that can never be saved is abandoned, and adds nothing" {
   })
 }
 
-fn change_schema(statement: Sql) {
-  with db.Pool = db.new_pool(), db.Db = test_db.of_scene() {
-    _ = db.execute(db.unchecked(statement))
-  }
+test "each group gets its own counts, and only from runs that were uploaded while it was in use" {
+  with_server(() => {
+    bench = new_bench(logged_in("admin"))
+    on_falling = alu.replace(`"alu"`, `"falling", "edge": "falling"`)
+    second = new_group(bench.engineer, bench.project, on_falling)
+
+    change_database("alter table run add constraint hold check (status = 'queued')")
+    run = bench.upload("a", trace_of([(0, 1), (0, 1), (0, 1)])).int_at("id")
+    expect bench.engineer.post("{bench.group}/retire", "").status() == 204
+    too_late = new_group(bench.engineer, bench.project, alu)
+    change_database("alter table run drop constraint hold")
+    _ = bench.outcome_of(run)
+
+    samples = [bench.group, second, too_late].map(
+      group => bench.engineer.get("{group}/coverage").int_at("samples")
+    )
+    expect samples == [3, 2, 0]
+  })
+}
+
+test "the database itself refuses to judge a run again, or to count one twice or one that failed" {
+  with_server(() => {
+    bench = new_bench(logged_in("admin"))
+    _ = bench.run("accepted", trace_of([(0, 1)]))
+    failed = bench.run("failed", trace_of([(3, 1)])).int_at("id")
+
+    expect change_database("update run set status = 'queued'") fails e and e.status == 500
+    expect change_database("insert into run_counts select * from run_counts") fails e
+      and e.status == 409
+    expect change_database(
+      "insert into run_counts select project_id, {failed}, group_id, counts from run_counts"
+    ) fails e and e.status == 500
+  })
 }

@@ -64,3 +64,21 @@ test "a form that's incomplete or cut short makes no run, and its trace is delet
     expect test_db.rows("select id from run union all select trace_id from trace_chunk").is_empty()
   })
 }
+
+test "an upload makes no run if its key is revoked before it ends" {
+  with_server(() => {
+    bench = new_bench(logged_in("admin"))
+    key_id = bench.engineer.get("{bench.project}/keys").text_at("items.0.id")
+    slow = Bench { ..copy bench, runner: bench.runner.with_slow_body(10s) }
+    (upload, revocation) = tasks.all(
+      () => slow.upload("a", trace_of(List.filled(100, (0, 1)))),
+      () => {
+        wait(5s)
+        bench.engineer.delete("{bench.project}/keys/{key_id}")
+      },
+    )
+
+    expect revocation.status() == 204 and upload.status() == 401
+    expect test_db.rows("select id from run").is_empty()
+  })
+}
