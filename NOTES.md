@@ -4,6 +4,8 @@
 - **Which trace format?** The spec names none. It's VCD (IEEE 1364), which every simulator writes.
 - **What if a sample is both ignored and illegal?** Illegal wins, since a run that wrongly passes is worse than one that wrongly fails. So an illegal combination fails the run even while another of the group's signals is in an ignored bin.
 - **Is a combination illegal while another of the group's signals is in no bin?** No. That sample matches no cross bin, so only a signal's own illegal bin can fail it. To watch two signals whatever a third does, give them a group of their own.
+- **Should a trace that lacks a group's signal be refused?** It isn't, since testbenches dump different signals. A missing signal is in no bin, a missing clock gives no samples, and the run's report lists both under `missing_signals`. So a misspelled name shows there and as empty bins, and fails no run.
+- **What are "tonight's totals"?** The running totals at the end of tonight. A comparison of the two nights' own runs is offered too.
 
 ## Rules that must always hold
 1. A sampled value is counted in the one bin whose ranges hold it, or in none. No two bins of a signal overlap.
@@ -12,3 +14,32 @@
 4. Ignored and illegal bins, and cross bins that contain one, never count toward the hit or total figures of coverage.
 5. A project's totals are the sum of its accepted runs' counts. No run is lost or counted twice, whatever crashes or is sent again, and a failed run adds nothing.
 6. A runner's key can upload to its own project and do nothing else. Nobody outside a project sees or changes it.
+
+## Other rules
+### Sampling
+- A rising edge is a clock going from 0 to 1 between one time and the next, and a falling edge is the reverse. A change from or to x or z is no edge, and nor is a glitch within one time.
+- A sample has the values from just before its edge, so it doesn't see a change at the same time.
+- A signal's name is its scopes and its own name, joined by dots, without a bit range such as `[7:0]`. A vector that's dumped a bit at a time isn't put back together: `data[3]` is a signal of its own.
+- Values are unsigned. One with an unknown bit, one of 2^64 or more, a real and a string are in no bin, and a report shows them as null.
+
+### Groups
+- A range includes both its ends. No two of a signal's ranges may overlap, even in one bin.
+- A group has one cross, of all its signals. A cross rule covers every bin of a signal that it doesn't name.
+- Ignored bins still show their hits. A group's `hit` and `total` add up its signals' bins and its cross bins.
+- A group can't be changed. Retire it and define another, which may have the same name and starts from zero. A retired group's totals can still be read.
+- A run is sampled for the groups that were in use when its upload ended.
+
+### Runs
+- A run is `queued`, and then `accepted`, `failed`, `unreadable` (its trace is malformed) or `abandoned` (the server failed 20 times to evaluate it). That's final.
+- An illegal sample in any group fails the whole run, even if the trace is malformed further on. Times in a report are in units of its `timescale`.
+- A run's name is unique in its project, for good. Sending the same name and trace again gives the same run, and another trace under that name gets 409.
+- A run belongs to the night in which its upload ended. A night is 24 hours long, and goes by the UTC date on which it starts.
+- A trace is deleted once it's evaluated, or three hours after an upload that made no run began. Runs, their counts and the totals are never deleted.
+
+### People and keys
+- A project's members all have the same rights, and its last member can't leave. Any engineer can start a project. The admin sees only the projects that they're in.
+- A key can't read anything, even its own run's result. It ends when its maker leaves the project, changes their password or is disabled.
+
+### Limits
+- A definition has up to 64 KiB, 16 signals, 256 cross rules and 100,000 cross bins. A project has up to 500 groups in use, with 1,000,000 cross bins in all.
+- A trace may have 1 GiB, and its upload may take two hours. One try at evaluating it gets an hour of CPU time.
