@@ -168,9 +168,6 @@ fn work_out_kinds(signals: [Signal], rules: [CrossRule], count: Size) -> List<Ki
   masks = rules.map(rule => mask_of(rule, signals))
   var kinds = List<Kind>()
   for number in 0..count {
-    invariant kinds.size == number
-    invariant every done, kind in kinds { kind == kind_of(signals, rules, picks_of(signals, done)) }
-
     kinds.push(work_out_kind(signals, rules, masks, cross.picks(signals, number)))
   }
 

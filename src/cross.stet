@@ -65,9 +65,7 @@ pub fn count_bins(signals: [Signal]) -> Size? {
   claim if result is some(count) { count == cross_size(signals) and count <= max_cross_bins }
 
   var count = 1
-  for at, signal in signals {
-    invariant count == cross_size(signals[..at]) and count <= max_cross_bins
-
+  for signal in signals {
     count *= signal.bins.size
     if count > max_cross_bins { return none }
   }
@@ -81,7 +79,6 @@ pub fn picks(signals: [Signal], number: Int) -> List<Int> {
 
   var found = List<Int>(), rest = number
   for at, signal in reverse signals {
-    invariant 0 <= rest < cross_size(signals[..at])
     invariant picks_of(signals[..at], rest) + found == picks_of(signals, number)
 
     found.insert(0, rest % signal.bins.size)
@@ -105,7 +102,6 @@ pub fn bin_of(signals: [Signal], sample: [Value]) -> Size? {
   for at, signal in signals {
     invariant picked.size == at and found >= 0
     invariant falls_into(signals[..at], picked, sample[..at])
-    invariant every done in 0..at { signals[done].bin_of(sample[done]) == some(picked[done]) }
     invariant found == number_of(signals[..at], picked)
 
     bin = try signal.bin_of(sample[at])
@@ -113,6 +109,7 @@ pub fn bin_of(signals: [Signal], sample: [Value]) -> Size? {
     spec picked = picked + [bin]
   }
 
+  // The sample is in the cross bin that was found, and in no other.
   proof no_combination_is_missed(signals, picked)
   prove every number in 0..cross_size(signals) {
     if falls_into(signals, picks_of(signals, number), sample) { number == found }

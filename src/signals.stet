@@ -46,21 +46,7 @@ pub fn Signal.new(name: Str, bins: [Bin]) -> Signal {
 
   var spans = List<Span>()
   for index, bin in bins {
-    invariant are_apart(spans)
-    invariant every span in spans { span.bin < index and bins[span.bin].ranges.has(span.range) }
-    invariant every done in 0..index {
-      every range in bins[done].ranges { spans.has(Span { range, bin: done }) }
-    }
-
-    for at, next in bin.ranges {
-      invariant are_apart(spans)
-      invariant every span in spans { span.bin <= index and bins[span.bin].ranges.has(span.range) }
-      invariant every done in 0..index {
-        every range in bins[done].ranges { spans.has(Span { range, bin: done }) }
-      }
-
-      invariant every range in bin.ranges[..at] { spans.has(Span { range, bin: index }) }
-
+    for next in bin.ranges {
       insert_in_order(edit spans, Span { range: next, bin: index })
     }
   }

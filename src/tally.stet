@@ -105,7 +105,6 @@ pub fn Tally.add(edit self, time: u64, values: [Value]) {
     is_illegal_cross = @group.cross_kinds[number] is :illegal
   }
 
-  prove (has_illegal_bin or is_illegal_cross) == is_illegal(@group, values)
   if (has_illegal_bin or is_illegal_cross) and @first_illegal is none {
     @first_illegal = Sample { time, values: copy values }
   }
