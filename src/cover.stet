@@ -82,6 +82,12 @@ pub spec fn allows(rule: CrossRule, signal: Signal, pick: Int) -> Bool {
 
 // Fails with a 400 that names the field at fault.
 pub fn Group.new(definition: Definition) -> Group {
+  claim if succeeds {
+    result.name == definition.name
+      and result.clock == definition.clock
+      and result.edge == definition.edge
+  }
+
   claim if succeeds { identical(result.rules, definition.cross_rules) }
   claim if succeeds {
     result.signals.size == definition.signals.size and every at, given in definition.signals {

@@ -1,8 +1,9 @@
 // Decides whether a run passed, and describes the samples that failed it.
 import json { Json }
-import ./cover { Group }
-import ./signals { Kind, Value }
-import ./tally { Counts, Sample, Tally, is_illegal }
+import ./cover { CrossRule, Group, selects }
+import ./cross { picks_of }
+import ./signals { Kind, Signal, Value, holds }
+import ./tally { Counts, Sample, Tally, is_illegal, is_in_cross_bin }
 
 // Only an accepted run has counts, one for each of its groups, so no other can add to the totals.
 pub type Verdict = accepted(List<Counts>) | failed(List<IllegalSample>) | unreadable
@@ -22,12 +23,30 @@ pub fn decide(tallies: [Tally], is_well_formed: Bool) -> Verdict {
 
   claim (result is :accepted(_)) == (is_well_formed and result is not :failed(_))
   claim if result is :accepted(counts) { counts == tallies.map(tally => tally.counts) }
+
+  // The report has each group's first illegal sample and nothing else, earliest first.
   claim if result is :failed(reported) {
     every tally in tallies {
-      if tally.first_illegal is some(sample) {
-        any each in reported { names(each, tally.group, sample) }
+      if tally.first_illegal is not none {
+        any each in reported { is_report_of(each, tally) }
       }
     }
+  }
+
+  claim if result is :failed(reported) {
+    every each in reported {
+      any tally in tallies { is_report_of(each, tally) }
+    }
+  }
+
+  claim if result is :failed(reported) {
+    reported.size == tallies.count(tally => tally.first_illegal is not none)
+      and every at in 1..reported.size { reported[at - 1].time <= reported[at].time }
+  }
+
+  // Nobody is told that a sample failed their run without being told why.
+  claim if result is :failed(reported) {
+    every each in reported { gives_a_reason(each) }
   }
 
   var illegal = List<IllegalSample>()
@@ -39,42 +58,94 @@ pub fn decide(tallies: [Tally], is_well_formed: Bool) -> Verdict {
   if is_well_formed { :accepted(tallies.map(tally => copy tally.counts)) } else { :unreadable }
 }
 
+spec fn is_report_of(reported: IllegalSample, tally: Tally) -> Bool {
+  tally.first_illegal is some(sample) and names(reported, tally.group, sample)
+}
+
 spec fn names(reported: IllegalSample, group: Group, sample: Sample) -> Bool {
+  opaque
+
   reported.group == group.name
     and reported.time == sample.time
-    and reported.values.map(each => each.signal) == group.signals.map(signal => signal.name)
-    and reported.values.map(each => each.value) == sample.values
+    and shows_values(reported.values, group.signals, sample.values)
+    and reported.rules
+      == group.rules.filter(rule => is_broken(rule, group, sample.values)).map(rule => rule.name)
+}
+
+spec fn shows_values(shown: [SampledValue], signals: [Signal], values: [Value]) -> Bool {
+  shown.size == signals.size
+    and values.size == signals.size
+    and every at in 0..signals.size { shows(shown[at], signals[at], values[at]) }
+}
+
+// A value is shown with the name and the kind of the bin that holds it, or with neither.
+spec fn shows(shown: SampledValue, signal: Signal, value: Value) -> Bool {
+  shown.signal == signal.name
+    and shown.value == value
+    and if any bin in signal.bins { holds(bin, value) } {
+      every bin in signal.bins {
+        if holds(bin, value) { shown.bin == some(bin.name) and shown.kind == some(bin.kind) }
+      }
+    } else {
+      shown.bin is none and shown.kind is none
+    }
+}
+
+// Whether this is an illegal rule that marks the cross bin which the values fall into.
+spec fn is_broken(rule: CrossRule, group: Group, values: [Value]) -> Bool {
+  rule.kind is :illegal and any number in 0..group.cross_kinds.size {
+    is_in_cross_bin(group.signals, number, values)
+      and selects(rule, group.signals, picks_of(group.signals, number))
+  }
+}
+
+spec fn gives_a_reason(reported: IllegalSample) -> Bool {
+  not reported.rules.is_empty() or any sampled in reported.values { sampled.kind == some(:illegal) }
 }
 
 fn describe(group: Group, sample: Sample) -> IllegalSample {
   require sample.values.size == group.signals.size
   claim names(result, group, sample)
+  claim result.time == sample.time
+  claim if is_illegal(group, sample.values) { gives_a_reason(result) }
 
-  var values = List<SampledValue>()
-  for at, signal in group.signals {
-    value = sample.values[at]
-    values.push(match signal.bin_of(value) {
-      some(bin) => SampledValue {
-        signal: signal.name,
-        value,
-        bin: signal.bins[bin].name,
-        kind: signal.bins[bin].kind,
-      }
-      none => SampledValue { signal: signal.name, value, bin: none, kind: none }
-    })
+  values = List.filled_by(group.signals.size, at => show(group.signals[at], sample.values[at]))
+  rules = broken_rules(group, sample.values)
+  IllegalSample { group: group.name, time: sample.time, values, rules }
+}
+
+fn show(signal: Signal, value: Value) -> SampledValue {
+  claim shows(result, signal, value)
+
+  at = signal.bin_of(value)
+    else return SampledValue { signal: signal.name, value, bin: none, kind: none }
+  SampledValue { signal: signal.name, value, bin: signal.bins[at].name, kind: signal.bins[at].kind }
+}
+
+fn broken_rules(group: Group, values: [Value]) -> List<Text> {
+  require values.size == group.signals.size
+  claim result == group.rules.filter(rule => is_broken(rule, group, values)).map(rule => rule.name)
+
+  number = cross.bin_of(group.signals, values) else return []
+  picks = cross.picks(group.signals, number)
+  var broken = List<Text>()
+  for rule in group.rules {
+    is_hit = rule.kind is :illegal and matches(rule, group.signals, picks)
+    prove is_hit == is_broken(rule, group, values)
+    if is_hit { broken.push(rule.name) }
   }
 
-  IllegalSample { group: group.name, time: sample.time, values, rules: broken_rules(group, values) }
+  broken
 }
 
-fn broken_rules(group: Group, values: [SampledValue]) -> List<Text> {
-  group.rules
-    .filter(rule => rule.kind is :illegal and values.all(sampled => matches(rule, sampled)))
-    .map(rule => copy rule.name)
-}
+fn matches(rule: CrossRule, signals: [Signal], picks: [Int]) -> Bool {
+  proved require cross.is_combination(signals, picks)
+  claim result == selects(rule, signals, picks)
 
-fn matches(rule: cover.CrossRule, sampled: SampledValue) -> Bool {
-  bin = sampled.bin else return false
-  bin_names = rule.when.get(sampled.signal) else return true
-  bin_names.has(bin)
+  for at, signal in signals {
+    bin_names = rule.when.get(signal.name) else continue
+    if not bin_names.has(signal.bins[picks[at]].name) { return false }
+  }
+
+  true
 }

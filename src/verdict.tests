@@ -1,3 +1,4 @@
+import ./cover { alu, group_of }
 import ./tally { tally_of }
 
 test "a run with no illegal sample is accepted, if its trace is well formed" {
@@ -28,4 +29,14 @@ test "a failed run names each group's first illegal sample, earliest first" {
       rules: ["div_by_zero"],
     },
   ])
+}
+
+test "a report names each illegal rule that its sample matched, and no other rule" {
+  more_rules = `"cross_rules": [`
+    + `{"name": "any_zero", "kind": "illegal", "when": {"top.b": ["zero"]}},`
+    + `{"name": "any_div", "kind": "ignored", "when": {"top.op": ["div"]}},`
+  var tally = Tally(group_of(alu.replace(`"cross_rules": [`, more_rules)))
+  (op, rules): (Value, Str) = each((0, "any_zero"), (1, "any_zero div_by_zero"), (3, "any_zero"))
+  tally.add(0, [op, 0])
+  expect decide([tally], true) is :failed([sample]) and sample.rules.join(" ") == rules
 }
