@@ -7,6 +7,15 @@ import ./main { Bench, add_engineer, id_of, logged_in, new_bench, new_group, wit
 
 with scenarios
 
+// The test makes up a rule's `when` with the key "a", and lists one bin there and then two. That's
+// only valid in a group that has such a signal.
+fn with_signal_a(name: Str) -> Text {
+  alu
+    .replace(`"alu"`, "\"second group of {name}\"")
+    .replace("top.op", "a")
+    .replace(`["div"]`, `["div", "add"]`)
+}
+
 fn set_up_team(name: Str) -> Customer {
   bench = new_bench(add_engineer(name))
   Bench { engineer, runner, project, group: _ } = bench
@@ -15,6 +24,7 @@ fn set_up_team(name: Str) -> Customer {
     .replace("small", "small-{name}")
 
   group = new_group(engineer, project, definition)
+  _ = new_group(engineer, project, with_signal_a(name))
   run = bench.run("run of {name}", trace_of([(0, 1)])).int_at("id")
   for view in ["coverage", "cross-bins"] {
     expect engineer.get("{group}/{view}?run={run}").status() == 200
@@ -30,7 +40,10 @@ fn set_up_team(name: Str) -> Customer {
     people: [engineer, runner],
     staff: [logged_in("admin")],
     staff_only: ["/accounts/*"],
-    refused: [(runner, "/projects/* except /projects/:project/runs")],
+    refused: [
+      (runner, "/* except /projects/:project/runs /login /healthz"),
+      (runner, "GET /projects/*"),
+    ],
     leavers: [(leaver, engineer.new_request("DELETE", membership, ""))],
   }
 }
