@@ -6,6 +6,7 @@
 - **Is a combination illegal while another of the group's signals is in no bin?** No. That sample matches no cross bin, so only a signal's own illegal bin can fail it. To watch two signals whatever a third does, give them a group of their own.
 - **Should a trace that lacks a group's signal be refused?** It isn't, since testbenches dump different signals. A missing signal is in no bin, a missing clock gives no samples, and the run's report lists both under `missing_signals`. So a misspelled name shows there and as empty bins, and fails no run.
 - **What are "tonight's totals"?** The running totals at the end of tonight. A comparison of the two nights' own runs is offered too.
+- **May one project learn how busy the others are?** It can. Groups and runs are numbered across the whole service, so a gap in a project's ids tells how many the others added in between. It doesn't tell which project, or anything in them. Numbering each project's own would hide that, but change the tables' keys.
 
 ## Rules that must always hold
 1. A sampled value is counted in the one bin whose ranges hold it, or in none. No two bins of a signal overlap.

@@ -1,6 +1,7 @@
 import server/access_test { Customer }
-import server/scenarios
+import server/scenarios { Reply }
 import server/test_db
+import server/two_worlds
 import ./cover { alu }
 import ./evaluation { trace_of }
 import ./main { Bench, add_engineer, id_of, logged_in, new_bench, new_group, with_server }
@@ -64,4 +65,58 @@ test "each route keeps projects apart" {
     ],
     read_rows: test_db.rows,
   )
+}
+
+// ## What a count, an order or a refusal could give away
+
+// Each write that two_worlds tried by itself would take two more servers, and minutes in all. The
+// scene sends those that take a name.
+const writes: [Str] = [
+  "POST /login",
+  "POST /logout",
+  "POST /password",
+  "POST /accounts",
+  "POST /accounts/:id/disable",
+  "POST /projects",
+  "PUT /projects/:project/members/:id",
+  "DELETE /projects/:project/members/:id",
+  "POST /projects/:project/keys",
+  "DELETE /projects/:project/keys/:id",
+  "POST /projects/:project/groups",
+  "POST /projects/:project/groups/:group/retire",
+  "POST /projects/:project/runs",
+]
+
+fn Bench.add_group_and_run(self, name: Str, trace: Str) -> Reply {
+  _ = new_group(@engineer, @project, alu.replace("alu", name))
+  @run(name, trace)
+}
+
+// Both worlds have as many groups and runs, since ids do tell how many there are (NOTES.md).
+test "nobody outside a project can tell what its groups and runs are, or how its runs went" {
+  set_time_limit(10m)
+  two_worlds.run(with_server, worlds => {
+    (ann, bo) = (new_bench(add_engineer("ann")), new_bench(logged_in("admin")))
+    _ = worlds.secretly_either(
+      owner: ann.engineer,
+      outsiders: [bo.engineer],
+      () => ann.add_group_and_run("fpu", trace_of([(0, 1), (0, 200)])),
+      () => ann.add_group_and_run("gpu", trace_of([(3, 1)])),
+    )
+
+    // The admin tries one of those names, in Ann's project and in their own.
+    expect bo.engineer.post("{ann.project}/groups", alu.replace("alu", "fpu")).status() == 404
+    _ = bo.add_group_and_run("fpu", trace_of([(1, 1)]))
+  }, except: writes)
+}
+
+test "a key that sends a run again learns only its id, however the run went" {
+  with_server(() => {
+    bench = new_bench(logged_in("admin"))
+    for name, trace in Map.of_pairs([("good", trace_of([(0, 1)])), ("bad", trace_of([(3, 1)]))]) {
+      id = bench.run(name, trace).int_at("id")
+      again = bench.upload(name, trace)
+      expect again.status() == 202 and again.body.trim() == "\{\"id\":{id}}"
+    }
+  })
 }

@@ -3,7 +3,8 @@ import server/scenarios { anonymous, becomes_true, kill, start, wait }
 import server/test_db
 import ./evaluation { trace_of }
 import ./main {
-  Bench, add_engineer, id_of, logged_in, new_bench, new_project, send_form, with_server,
+  Bench, add_engineer, id_of, logged_in, new_bench, new_project, password_of, send_form,
+  with_server,
 }
 
 with scenarios
@@ -30,6 +31,25 @@ test "a key ends when it's revoked, or when its maker leaves the project" {
     key_id = ann.get("{bench.project}/keys").text_at("items.0.id")
     ending = each("keys/{key_id}", "members/{id_of("bo")}")
     expect ann.delete("{bench.project}/{ending}").status() == 204
+    expect bench.upload("b", trace_of([])).status() == 401
+  })
+}
+
+test "a key ends when its maker changes their password or is disabled" {
+  with_server(() => {
+    bench = new_bench(add_engineer("bo"))
+    expect bench.upload("a", trace_of([])).status() == 202
+
+    if each(true, false) {
+      change = json.object()
+        .text("old_password", password_of("bo"))
+        .text("new_password", "known only to bo")
+        .finish()
+      expect bench.engineer.post("/password", change).status() == 200
+    } else {
+      expect logged_in("admin").post("/accounts/{id_of("bo")}/disable", "").status() == 204
+    }
+
     expect bench.upload("b", trace_of([])).status() == 401
   })
 }
