@@ -18,7 +18,7 @@ pub fn trace_of(samples: [(Int, Int)]) -> Text {
   trace
 }
 
-fn evaluate(definitions: [Text], trace: Str, chunk_size: Size = 1 << 20) -> Outcome {
+pub fn evaluate(definitions: [Text], trace: Str, chunk_size: Size = 1 << 20) -> Outcome {
   var evaluation = Evaluation(definitions.map(definition => group_of(definition)))
   for chunk in trace.bytes.chunks(chunk_size) { evaluation.add(chunk) }
   evaluation.finish()

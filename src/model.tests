@@ -1,0 +1,229 @@
+// Compares whole evaluations with a plain model, on drawn groups and traces. The groups share
+// wires, any of which may be a clock, and their bins and the trace's times reach the end of 64
+// bits. The model is written from SPEC.md and NOTES.md, and calls none of the code.
+import json
+import random { Rng }
+import ./cover { CrossRule, Definition, SignalBins }
+import ./evaluation { GroupSummary, evaluate }
+import ./signals { Bin, Kind, Range, Value }
+import ./tally { Counts }
+import ./verdict { IllegalSample, SampledValue, Verdict }
+
+// top.sub.a is a wire of its own, top.alias has top.b's code, and no trace has top.absent.
+const header: Str = """
+  $scope module top $end
+  $var wire 1 ! clk $end $var wire 1 !! slow $end
+  $var wire 70 # a [69:0] $end $var wire 70 b1 b[69:0] $end $var wire 70 b1 alias $end
+  $scope module sub $end $var wire 70 $ a $end $upscope $end
+  $upscope $end $enddefinitions $end
+
+  """
+
+const names: List<Text> = [
+  "top.clk", "top.slow", "top.a", "top.b", "top.alias", "top.sub.a", "top.absent",
+]
+
+const wires: List<(Text, List<Text>)> = [
+  ("!", ["top.clk"]),
+  ("!!", ["top.slow"]),
+  ("#", ["top.a"]),
+  ("b1", ["top.b", "top.alias"]),
+  ("$", ["top.sub.a"]),
+]
+
+// In order. Values and the ends of ranges are drawn from these, so that they often meet.
+const levels: List<u64> = [
+  0, 1, 2, 0x1_0000_0000, 0x7fff_ffff_ffff_ffff, 0x8000_0000_0000_0000, 0xffff_ffff_ffff_fffe,
+  0xffff_ffff_ffff_ffff,
+]
+
+fn pick<T: Copy>(edit rng: Rng, items: [T]) -> T { items[rng.below(items.size)] }
+
+// ## Groups
+
+fn draw_kind(edit rng: Rng) -> Kind {
+  match rng.below(24) {
+    0 => :illegal
+    1..=4 => :ignored
+    else => :counted
+  }
+}
+
+fn draw_bins(edit rng: Rng) -> List<Bin> {
+  var ranges = List<Range>(), low = rng.below(2)
+  while low < levels.size {
+    high = min(low + rng.below(3), levels.size - 1)
+    ranges.push(Range { low: levels[low], high: levels[high] })
+    low = high + pick(edit rng, [1, 1, 1, 2])
+  }
+
+  rng.shuffle(edit ranges)
+  var bins = List<Bin>()
+  for some_ranges in ranges.chunks(rng.between(1, 2)) {
+    bins.push(Bin { name: "bin {bins.size}", ranges: copy some_ranges, kind: draw_kind(edit rng) })
+  }
+
+  bins
+}
+
+fn draw_rule(edit rng: Rng, name: Str, signals: [SignalBins]) -> CrossRule {
+  var when = Map<Text, List<Text>>()
+  for signal in rng.sample(signals, rng.between(1, signals.size)) {
+    when[signal.name] = rng.sample(signal.bins, rng.between(1, 2)).map(bin => copy bin.name)
+  }
+
+  CrossRule { name, kind: pick(edit rng, [Kind.ignored, :ignored, :illegal]), when }
+}
+
+fn draw_group(edit rng: Rng, name: Str) -> Definition {
+  var signals = List<SignalBins>(), cross_rules = List<CrossRule>()
+  for signal in rng.sample(names, rng.between(1, 3)) {
+    signals.push(SignalBins { name: signal, bins: draw_bins(edit rng) })
+  }
+
+  for at in 0..rng.below(3) { cross_rules.push(draw_rule(edit rng, "rule {at}", signals)) }
+  clock = if rng.chance(0.8) { names[rng.below(2)] } else { pick(edit rng, names) }
+  Definition { name, clock, edge: pick(edit rng, cover.Edge.all), signals, cross_rules }
+}
+
+// ## Traces
+
+// What the wires hold at the end of one time. One that's unknown is left out.
+data Instant { time: u64, values: Map<Text, u64> }
+
+// Returns a value, and the way that it's written in front of a code.
+fn draw_value(edit rng: Rng, is_one_bit: Bool) -> (Value, Text) {
+  number = levels[rng.below(if is_one_bit or rng.chance(0.3) { 2 } else { levels.size })]
+  match rng.below(16) {
+    0 => (none, pick<Text>(edit rng, ["x", "Z", "b1x ", "r1 "]))
+    1 if not is_one_bit => (none, "b1{number.to_radix(2, 64)} ")
+    2..=9 if number <= 1 => (some(number), "{number}")
+    else => (some(number), "b{number.to_radix(2, pick(edit rng, [1, 64, 70]))} ")
+  }
+}
+
+// A wire may change several times at one time, which may be written more than once.
+fn draw_trace(edit rng: Rng) -> (Text, List<Instant>) {
+  var trace: Text = header, history = List<Instant>(), values = Map<Text, u64>()
+  count = u64(rng.between(1, 30))
+  (start, gap) =
+    pick<(u64, u64)>(edit rng, [(0, 1), (7, 1 << 58), (u64.max_value() - count + 1, 1)])
+  for step in 0..count {
+    time = start + step * gap
+    trace.add("#{time}\n")
+    for _ in 0..rng.below(8) {
+      if rng.chance(0.1) { trace.add("#{time} ") }
+      (code, wire_names) = pick(edit rng, wires)
+      (value, written) = draw_value(edit rng, is_one_bit: code.starts_with("!"))
+      trace.add("{written}{code}\n")
+      for name in wire_names {
+        if value is some(number) { values[name] = number } else { _ = values.swap_remove(name) }
+      }
+    }
+
+    history.push(Instant { time, values })
+  }
+
+  (trace, history)
+}
+
+// ## The model
+
+// Each has the time of an edge, and the values from before it.
+fn samples_of(group: Definition, history: [Instant]) -> List<Instant> {
+  (from, to): (u64, u64) = if group.edge is :rising { (0, 1) } else { (1, 0) }
+  var samples = List<Instant>()
+  for at in 1..history.size {
+    (before, after) = (history[at - 1], history[at])
+    if before.values.get(group.clock) == from and after.values.get(group.clock) == to {
+      samples.push(Instant { time: after.time, values: before.values })
+    }
+  }
+
+  samples
+}
+
+fn bin_in(sample: Instant, signal: SignalBins) -> Bin? {
+  value = try sample.values.get(signal.name)
+  signal.bins.first_where(bin => bin.ranges.any(range => range.low <= value <= range.high))
+}
+
+fn bin_name_in(sample: Instant, signal: SignalBins) -> Text? { bin_in(sample, signal)?.name }
+
+// The names of the bins in each cross bin, with the last signal's changing fastest.
+fn combinations(signals: [SignalBins]) -> List<List<Text?>> {
+  first = signals.first() else return [[]]
+  first.bins.flat_map(
+    bin => combinations(signals[1..]).map(rest => List<Text?>.filled(1, bin.name) + rest)
+  )
+}
+
+fn counts_of(group: Definition, samples: [Instant]) -> Counts {
+  hit = samples.map(sample => group.signals.map(signal => bin_name_in(sample, signal)))
+  Counts {
+    samples: samples.size,
+    bins: List.filled_by(
+      group.signals.size,
+      at => group.signals[at].bins.map(bin => hit.count(bins => bins[at] == bin.name)),
+    ),
+    cross_bins: combinations(group.signals).map(wanted => hit.count(bins => bins == wanted)),
+  }
+}
+
+fn is_marked_by(rule: CrossRule, values: [SampledValue]) -> Bool {
+  values.all(each => each.bin is some(bin) and (rule.when.get(each.signal)?.has(bin) else true))
+}
+
+fn first_illegal(group: Definition, samples: [Instant]) -> IllegalSample? {
+  for sample in samples {
+    values = group.signals.map(signal => SampledValue {
+      signal: signal.name,
+      value: sample.values.get(signal.name),
+      bin: bin_name_in(sample, signal),
+      kind: bin_in(sample, signal)?.kind,
+    })
+
+    rules = group.cross_rules.filter(rule => rule.kind is :illegal and is_marked_by(rule, values))
+    if values.any(each => each.kind == :illegal) or not rules.is_empty() {
+      return IllegalSample {
+        group: group.name,
+        time: sample.time,
+        values,
+        rules: rules.map(rule => copy rule.name),
+      }
+    }
+  }
+
+  none
+}
+
+fn verdict_of(groups: [Definition], history: [Instant]) -> Verdict {
+  illegal = groups.filter_map(group => first_illegal(group, samples_of(group, history)))
+  if not illegal.is_empty() { return :failed(illegal.sorted_by(sample => sample.time)) }
+  :accepted(groups.map(group => counts_of(group, samples_of(group, history))))
+}
+
+fn summary_of(group: Definition, history: [Instant]) -> GroupSummary {
+  lacks_one = group.clock == "top.absent" or group.signals.any(each => each.name == "top.absent")
+  GroupSummary {
+    name: group.name,
+    samples: samples_of(group, history).size,
+    missing_signals: if lacks_one { ["top.absent"] } else { [] },
+  }
+}
+
+test "drawn groups and traces agree with a plain model" (seed: u64) {
+  var rng = random.new(seed)
+  for _ in 0..4 {
+    groups = List.filled_by(rng.below(5), at => draw_group(edit rng, "group {at}"))
+    (trace, history) = draw_trace(edit rng)
+    outcome = evaluate(groups.map(group => json.encode(group)), trace, rng.between(1, 100))
+    expect outcome.groups == groups.map(group => summary_of(group, history))
+
+    // There's an expect for each, so that the summary says if either was never drawn.
+    match verdict_of(groups, history) {
+      :failed(samples) => expect outcome.verdict == :failed(samples)
+      accepted => expect outcome.verdict == accepted
+    }
+  }
+}
