@@ -73,6 +73,11 @@ pub data Outcome {
 pub fn Evaluation.finish(take self) -> Outcome {
   var ended = self
   ended.read_to_end()
+
+  // A simulator may die just after an illegal sample, before it writes another time.
+  ended.reader.end_time_step(
+    (time, before, after) => sample(edit ended.tallies, ended.wirings, time, before, after)
+  )
   Outcome {
     verdict: verdict.decide(ended.tallies, is_well_formed: ended.malformed is none),
     timescale: ended.reader.timescale,

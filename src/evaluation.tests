@@ -46,7 +46,7 @@ test "a missing signal is reported, and the group's others are still watched" {
 }
 
 test "a malformed trace isn't accepted, and doesn't hide an earlier illegal sample" {
-  damage = each("#90 oops", "#90 b1")
+  damage = each("#90 oops", "#90 b1", "oops", "b1", "#", "#4", "$comment")
   expect evaluate([alu], trace_of([(0, 1)]) + damage).verdict is :unreadable
   expect evaluate([alu], trace_of([(1, 0)]) + damage).verdict is :failed([_])
 }

@@ -127,6 +127,9 @@ fn draw_trace(edit rng: Rng) -> (Text, List<Instant>) {
   (trace, history)
 }
 
+// A trace may be cut short, or go on after something that makes no sense.
+const damages: List<Text> = ["b1", "#", "1", "$comment", "oops 0! 0!! #18446744073709551615 1! 1!!"]
+
 // ## The model
 
 // Each has the time of an edge, and the values from before it.
@@ -197,9 +200,10 @@ fn first_illegal(group: Definition, samples: [Instant]) -> IllegalSample? {
   none
 }
 
-fn verdict_of(groups: [Definition], history: [Instant]) -> Verdict {
+fn verdict_of(groups: [Definition], history: [Instant], is_damaged: Bool) -> Verdict {
   illegal = groups.filter_map(group => first_illegal(group, samples_of(group, history)))
   if not illegal.is_empty() { return :failed(illegal.sorted_by(sample => sample.time)) }
+  if is_damaged { return :unreadable }
   :accepted(groups.map(group => counts_of(group, samples_of(group, history))))
 }
 
@@ -217,12 +221,14 @@ test "drawn groups and traces agree with a plain model" (seed: u64) {
   for _ in 0..4 {
     groups = List.filled_by(rng.below(5), at => draw_group(edit rng, "group {at}"))
     (trace, history) = draw_trace(edit rng)
-    outcome = evaluate(groups.map(group => json.encode(group)), trace, rng.between(1, 100))
+    damage = if rng.chance(0.2) { pick(edit rng, damages) } else { "" }
+    outcome = evaluate(groups.map(group => json.encode(group)), trace + damage, rng.between(1, 100))
     expect outcome.groups == groups.map(group => summary_of(group, history))
 
-    // There's an expect for each, so that the summary says if either was never drawn.
-    match verdict_of(groups, history) {
+    // There's an expect for each, so that the summary says if one was never drawn.
+    match verdict_of(groups, history, is_damaged: damage != "") {
       :failed(samples) => expect outcome.verdict == :failed(samples)
+      :unreadable => expect outcome.verdict is :unreadable
       accepted => expect outcome.verdict == accepted
     }
   }

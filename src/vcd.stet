@@ -233,7 +233,8 @@ fn Reader.set(edit self, code: [u8], value: Value) {
   @has_changes = true
 }
 
-fn Reader.end_time_step(edit self, on_change: OnChange) {
+// After a failure, this reports the changes that were read since the last time.
+pub fn Reader.end_time_step(edit self, on_change: OnChange) {
   if not @has_changes { return }
   on_change(@time, @before, @now)
   for slot, value in @now { @before[slot] = value }
