@@ -28,25 +28,22 @@ pub type Reader {
   path: List<u8> = [],         // of the open scopes, as in "top.alu."
   scope_starts: List<Size> = [],
   is_in_header: Bool = true,
-
   time: u64 = 0,
-  before: List<Value>,  // by slot, as they were before anything changed at `time`
-  now: List<Value>,
-  has_changes: Bool = false,
 }
 
-// Is given a time at which a wanted signal changed, and each slot's value before and after it.
-pub type OnChange = fn(u64, [Value], [Value])
+// Is given the time, the slot and the new value for each change of a wanted signal, in order.
+pub type OnChange = fn(u64, Size, Value)
 
 // The names have to be different.
 pub fn Reader.new(names: [Text]) -> Reader {
   var slots_by_name = Map<List<u8>, Size>()
   for slot, name in names { slots_by_name[copy name.bytes] = slot }
-  unknown = List<Value>.filled(names.size, none)
-  Reader { slots_by_name, codes: List.filled(names.size, none), before: unknown, now: unknown }
+  Reader { slots_by_name, codes: List.filled(names.size, none) }
 }
 
-pub fn Reader.is_declared(self, slot: Size) -> Bool { @codes[slot] is not none }
+pub fn Reader.is_declared(self, name: Str) -> Bool {
+  @slots_by_name.get(name.bytes) is some(slot) and @codes[slot] is not none
+}
 
 // A chunk may end anywhere, even inside a word.
 pub fn Reader.add(edit self, chunk: [u8], on_change: OnChange) {
@@ -66,7 +63,6 @@ pub fn Reader.finish(edit self, on_change: OnChange) {
   @end_word([], on_change)
   if @is_in_header { fail @malformed("the trace ends before $enddefinitions") }
   if @expected is not :command { fail @malformed("the trace is cut short") }
-  @end_time_step(on_change)
 }
 
 fn Reader.malformed(self, reason: Literal) -> Malformed { Malformed { line: @line, reason } }
@@ -92,7 +88,7 @@ fn Reader.read_word(edit self, word: [u8], on_change: OnChange) {
     :declaration_word(declaration) => @read_declaration_word(declaration, word)
     :skipped_word => if word == "$end" { @expected = :command }
     :code_for(value) => {
-      @set(word, value)
+      @report(word, value, on_change)
       @expected = :command
     }
   }
@@ -192,7 +188,6 @@ fn Reader.read_change(edit self, word: [u8], on_change: OnChange) {
     '#' => {
       time = rest.to_u64() else fail @malformed("a time isn't a 64-bit number")
       if time < @time { fail @malformed("time goes backward") }
-      if time > @time { @end_time_step(on_change) }
       @time = time
     }
     'b' | 'B' => @expected = :code_for(@value_of(rest))
@@ -200,7 +195,7 @@ fn Reader.read_change(edit self, word: [u8], on_change: OnChange) {
     else => {
       value = @value_of(word[..1])
       if rest.is_empty() { fail @malformed("a value has no code") }
-      @set(rest, value)
+      @report(rest, value, on_change)
     }
   }
 }
@@ -227,16 +222,7 @@ fn Reader.value_of(self, bits: [u8]) -> Value {
   if is_number { number } else { none }
 }
 
-fn Reader.set(edit self, code: [u8], value: Value) {
+fn Reader.report(self, code: [u8], value: Value, on_change: OnChange) {
   slots = @slots_by_code.get(code) else return
-  for slot in slots { @now[slot] = value }
-  @has_changes = true
-}
-
-// After a failure, this reports the changes that were read since the last time.
-pub fn Reader.end_time_step(edit self, on_change: OnChange) {
-  if not @has_changes { return }
-  on_change(@time, @before, @now)
-  for slot, value in @now { @before[slot] = value }
-  @has_changes = false
+  for slot in slots { on_change(@time, slot, value) }
 }

@@ -16,36 +16,47 @@ const header: Str = """
 
   """
 
-fn show(values: [Value]) -> Text {
-  values.map(value => if value is some(number) { "{number}" } else { "x" }).join(",")
+fn show(time: u64, name: Str, value: Value) -> Text {
+  if value is some(number) { "{time}: {name}={number}" } else { "{time}: {name}=x" }
 }
 
-// Describes each change as "time: before -> after".
 fn changes_in(trace: [u8], names: [Text], chunk_size: Size = 1 << 20) -> List<Text> {
   var reader = Reader(names), changes = List<Text>()
   for chunk in trace.chunks(chunk_size) {
-    reader.add(chunk, (time, before, now) => changes.push("{time}: {show(before)} -> {show(now)}"))
+    reader.add(chunk, (time, slot, value) => changes.push(show(time, names[slot], value)))
   }
 
-  reader.finish((time, before, now) => changes.push("{time}: {show(before)} -> {show(now)}"))
+  reader.finish((time, slot, value) => changes.push(show(time, names[slot], value)))
   changes
 }
 
 test "signals are found by their full names, wherever the chunks end" {
   trace = header + "#0\r\n$dumpvars 0! b101 # bx $end 1% $end\n#5 1! B11 $end\n#7 r0.5 & #9 z%"
   names: List<Text> = ["top.clk", "top.alu.clk", "top.alu.data", "top.alu.op", "top.alu.flags[3]"]
-  expect changes_in(trace, names, each(1, 2, 3, 7, 1_000))
-    == ["0: x,x,x,x,x -> 0,0,5,x,1", "5: 0,0,5,x,1 -> 1,1,5,3,1", "9: 1,1,5,3,1 -> 1,1,5,3,x"]
+  expect changes_in(trace, names, each(1, 2, 3, 7, 1_000)) == [
+    "0: top.clk=0",
+    "0: top.alu.clk=0",
+    "0: top.alu.data=5",
+    "0: top.alu.op=x",
+    "0: top.alu.flags[3]=1",
+    "5: top.clk=1",
+    "5: top.alu.clk=1",
+    "5: top.alu.op=3",
+    "9: top.alu.flags[3]=x",
+  ]
 }
 
 test "the header gives the timescale, and says which signals there are" {
   var reader = Reader(["top.gain", "top.alu.gain"])
   reader.add(header, (_, _, _) => {})
-  expect reader.timescale == "10ps" and reader.is_declared(0) and not reader.is_declared(1)
+  expect reader.timescale == "10ps"
+    and reader.is_declared("top.gain")
+    and not reader.is_declared("top.alu.gain")
 }
 
-test "all the changes at one time are one step" {
-  expect changes_in(header + "0! #4 1! #4 0! 1!", ["top.clk"]) == ["0: x -> 0", "4: 0 -> 1"]
+test "a trace starts at time 0, and may give a time twice" {
+  expect changes_in(header + "0! #4 1! #4 0! 1!", ["top.clk"])
+    == ["0: top.clk=0", "4: top.clk=1", "4: top.clk=0", "4: top.clk=1"]
 }
 
 test "a value is a number only if its bits are known and it fits in 64" {
@@ -57,7 +68,7 @@ test "a value is a number only if its bits are known and it fits in 64" {
     ("U", "x"),
   )
 
-  expect changes_in(header + "b{bits} #", ["top.alu.data"]) == ["0: x -> {value}"]
+  expect changes_in(header + "b{bits} #", ["top.alu.data"]) == ["0: top.alu.data={value}"]
 }
 
 test "a malformed change is refused with its line" {
