@@ -1,8 +1,8 @@
 // Samples one trace for some cover groups, a chunk at a time.
 import json { Json }
 import ./cover { Group }
-import ./sampler { Sampler }
-import ./tally { Tally }
+import ./sampler { Sampler, are_samples, end_of_time, is_edge, values_before }
+import ./tally { Counts, Tally, is_illegal }
 import ./vcd { Malformed }
 import ./verdict { Verdict }
 
@@ -12,13 +12,19 @@ pub type Evaluation {
   pub readonly malformed: Malformed? = none,
 }
 
+pub spec fn Evaluation.groups(self) -> [Group] { @sampler.groups() }
+
 pub fn Evaluation.new(take groups: List<Group>) -> Evaluation {
+  claim identical(result.groups(), old groups) and result.sampler.changes().is_empty()
+
   sampler = Sampler(groups)
   Evaluation { reader: vcd.Reader(sampler.names()), sampler }
 }
 
 // Whatever follows a malformed part of the trace is left unread.
 pub fn Evaluation.add(edit self, chunk: [u8]) {
+  claim identical(@groups(), (old self).groups())
+
   if @malformed is not none { return }
   @reader.add(chunk, (time, slot, value) => @sampler.add(time, slot, value)) catch malformed {
     @malformed = malformed
@@ -42,13 +48,41 @@ pub fn Evaluation.finish(take self) -> Outcome {
 }
 
 fn Evaluation.read_to_end(edit self) {
+  claim identical(@groups(), (old self).groups())
+
   if @malformed is not none { return }
   @reader.finish((time, slot, value) => @sampler.add(time, slot, value)) catch malformed {
     @malformed = malformed
   }
 }
 
+spec fn has_illegal_edge(changes: [sampler.Change], group: Group) -> Bool {
+  any time: u64 {
+    is_edge(changes, group, time) and is_illegal(group, values_before(changes, group, time))
+  }
+}
+
+// Tally's claims say what the counts of some samples are.
+spec fn are_counts_of(counts: Counts, changes: [sampler.Change], group: Group) -> Bool {
+  any tally: Tally {
+    identical(tally.group, group)
+      and are_samples(tally.seen, changes, group, end_of_time)
+      and tally.counts == counts
+  }
+}
+
+// The verdict follows from the changes that the reader found. Finding them is only tested.
 fn Evaluation.conclude(take self) -> Outcome {
+  spec changes = (old self).sampler.changes()
+  spec groups = (old self).groups()
+  claim (result.verdict is :failed(_)) == any group in groups { has_illegal_edge(changes, group) }
+  claim (result.verdict is :accepted(_))
+    == ((old self).malformed is none and result.verdict is not :failed(_))
+  claim if result.verdict is :accepted(counts) {
+    counts.size == groups.size
+      and every at, group in groups { are_counts_of(counts[at], changes, group) }
+  }
+
   Evaluation { reader, sampler, malformed } = take self
   tallies = sampler.finish()
   Outcome {

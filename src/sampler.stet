@@ -1,22 +1,99 @@
 // Follows the values that a trace gives its signals, and samples each group at its clock's edges.
 import ./cover { Edge, Group }
 import ./signals { Value }
-import ./tally { Tally }
+import ./tally { Sample, Tally }
 
-// The slots in which a group's clock and signals are kept.
-data Wiring { clock: Size, signals: List<Size> }
+part proofs/sampler
+
+// ## What a sample is
+// These go by signals' names and a trace's changes alone, and know nothing of slots.
+
+pub spec data Change { time: u64, signal: Text, value: Value }
+
+// The last value that a signal was given before `time`.
+pub spec fn value_before(changes: [Change], signal: Text, time: Int) -> Value {
+  last = changes.last() else return none
+  if last.signal == signal and last.time < time { return last.value }
+  value_before(changes[..changes.size - 1], signal, time)
+}
+
+pub spec fn values_before(changes: [Change], group: Group, time: Int) -> [Value] {
+  group.signals.map(signal => value_before(changes, signal.name, time))
+}
+
+pub spec fn is_edge(changes: [Change], group: Group, time: Int) -> Bool {
+  before = value_before(changes, group.clock, time)
+  after = value_before(changes, group.clock, time + 1)
+  match group.edge {
+    :rising => before == some(0) and after == some(1)
+    :falling => before == some(1) and after == some(0)
+  }
+}
+
+// There's one sample for each of the group's edges before `end`, in order, and no other. As a
+// flip-flop would, each has the values from just before its edge.
+pub spec fn are_samples(samples: [Sample], changes: [Change], group: Group, end: Int) -> Bool {
+  opaque
+
+  (every sample in samples {
+    sample.time < end
+      and is_edge(changes, group, sample.time)
+      and sample.values == values_before(changes, group, sample.time)
+  })
+    and (every at in 1..samples.size { samples[at - 1].time < samples[at].time })
+    and every time: u64 {
+      if time < end and is_edge(changes, group, time) {
+        any sample in samples { sample.time == time }
+      }
+    }
+}
+
+// A time is a u64, so this comes after every change.
+pub const end_of_time: i128 = 1 << 64
+
+// ## The signals' values
 
 // Each signal that's wanted has a slot, which is its position in `names`. `before` has the values
 // as they were before anything changed at `time`.
-type Wires { names: List<Text>, time: u64 = 0, before: List<Value>, now: List<Value> }
+type Wires {
+  names: List<Text>,
+  time: u64 = 0,
+  before: List<Value>,
+  now: List<Value>,
+  changes: ProofOnly<List<Change>> = proof_only([]),
+}
+  claim @before.size == @names.size and @now.size == @names.size and are_different(@names)
+  claim every change in @changes { change.time <= @time }
+  claim every slot in 0..@names.size {
+    @before[slot] == value_before(@changes, @names[slot], @time)
+      and @now[slot] == value_before(@changes, @names[slot], @time + 1)
+  }
+
+spec fn are_different(names: [Text]) -> Bool {
+  every later in 0..names.size {
+    every earlier in 0..later { names[earlier] != names[later] }
+  }
+}
 
 fn Wires.new(take names: List<Text>) -> Wires {
+  proved require are_different(names)
+
   unknown = List<Value>.filled(names.size, none)
   Wires { names, before: unknown, now: unknown }
 }
 
 fn Wires.set(edit self, time: u64, slot: Size, value: Value) {
   require time >= @time and slot < @names.size
+  claim @names == old @names and @time == time
+  claim @changes == old @changes + [Change { time, signal: @names[slot], value }]
+
+  prove every each in 0..@names.size {
+    value_before(@changes, @names[each], time + 1) == @now[each]
+      and if time > @time { value_before(@changes, @names[each], time) == @now[each] }
+  } by {
+    value_lasts(@changes, @names[each], @time + 1, time + 1)
+    if time > @time { value_lasts(@changes, @names[each], @time + 1, time) }
+  }
 
   if time > @time {
     for each, latest in @now { @before[each] = latest }
@@ -24,26 +101,67 @@ fn Wires.set(edit self, time: u64, slot: Size, value: Value) {
   }
 
   @now[slot] = value
+  @changes = proof_only(@changes + [Change { time, signal: @names[slot], value }])
 }
 
-// `wirings` has one for each of `tallies`.
+// ## Sampling
+
+// The slots in which a group's clock and signals are kept.
+data Wiring { clock: Size, signals: List<Size> }
+
+spec fn is_wiring_of(wiring: Wiring, group: Group, names: [Text]) -> Bool {
+  names.get(wiring.clock) == some(group.clock)
+    and wiring.signals.size == group.signals.size
+    and every at, slot in wiring.signals { names.get(slot) == some(group.signals[at].name) }
+}
+
 pub type Sampler { wires: Wires, wirings: List<Wiring>, tallies: List<Tally> }
+  claim are_sampled(@tallies, @wirings, @wires.names, @wires.changes, @wires.time)
+
+spec fn are_sampled(
+  tallies: [Tally],
+  wirings: [Wiring],
+  names: [Text],
+  changes: [Change],
+  end: Int,
+) -> Bool {
+  wirings.size == tallies.size and every at in 0..tallies.size {
+    is_wiring_of(wirings[at], tallies[at].group, names)
+      and are_samples(tallies[at].seen, changes, tallies[at].group, end)
+  }
+}
+
+pub spec fn Sampler.changes(self) -> [Change] { @wires.changes }
+
+pub spec fn Sampler.groups(self) -> [Group] { @tallies.map(tally => tally.group) }
 
 pub fn Sampler.new(take groups: List<Group>) -> Sampler {
-  var slots = Map<Text, Size>(), wirings = List<Wiring>(), tallies = List<Tally>()
+  claim identical(result.groups(), old groups) and result.changes().is_empty()
+
+  var wanted = Set<Text>()
+  for group in groups {
+    wanted.add(group.clock)
+    for signal in group.signals { wanted.add(signal.name) }
+  }
+
+  names = wanted.keys()
+  slots = slots_of(names)
+  var wirings = List<Wiring>(), tallies = List<Tally>()
   for group in take groups {
-    clock = slot_for(edit slots, group.clock)
-    signals = group.signals.map(signal => slot_for(edit slots, signal.name))
-    wirings.push(Wiring { clock, signals })
+    signals = group.signals.map(signal => slots[signal.name])
+    wirings.push(Wiring { clock: slots[group.clock], signals })
     tallies.push(Tally(group))
   }
 
-  Sampler { wires: Wires(slots.keys()), wirings, tallies }
+  Sampler { wires: Wires(names), wirings, tallies }
 }
 
-fn slot_for(edit slots: Map<Text, Size>, name: Str) -> Size {
-  next = slots.size
-  slots.get_or_insert(name, next)
+fn slots_of(names: [Text]) -> Map<Text, Size> {
+  claim every name, slot in result { names.get(slot) == some(name) }
+
+  var slots = Map<Text, Size>()
+  for slot, name in names { slots[name] = slot }
+  slots
 }
 
 // The clocks and signals of all the groups, by slot.
@@ -51,23 +169,67 @@ pub fn Sampler.names(self) -> [Text] { @wires.names }
 
 // Changes have to come in order of time.
 pub fn Sampler.add(edit self, time: u64, slot: Size, value: Value) {
+  claim identical(@groups(), (old self).groups()) and @names() == (old self).names()
+  claim @changes() == (old self).changes() + [Change { time, signal: @names()[slot], value }]
+
   if time > @wires.time { sample_edges(edit @tallies, @wirings, @wires) }
+  spec earlier = @wires
   @wires.set(time, slot, value)
+  prove every at in 0..@tallies.size {
+    are_samples(@tallies[at].seen, @wires.changes, @tallies[at].group, time)
+  } by {
+    if time > earlier.time {
+      no_change_no_edge(
+        @tallies[at].seen,
+        earlier.changes,
+        @tallies[at].group,
+        earlier.time + 1,
+        time,
+      )
+    }
+
+    past_is_fixed(@tallies[at].seen, earlier.changes, @tallies[at].group, Change {
+      time,
+      signal: @wires.names[slot],
+      value,
+    })
+  }
 }
 
-// Returns a tally for each group, in order.
 pub fn Sampler.finish(take self) -> List<Tally> {
-  var tallies = take @tallies
-  sample_edges(edit tallies, @wirings, @wires)
+  claim identical(result.map(tally => tally.group), (old self).groups())
+  claim every tally in result {
+    are_samples(tally.seen, (old self).changes(), tally.group, end_of_time)
+  }
+
+  var Sampler { wires, wirings, tallies } = take self
+  sample_edges(edit tallies, wirings, wires)
+  prove every tally in tallies {
+    are_samples(tally.seen, wires.changes, tally.group, end_of_time)
+  } by {
+    no_change_no_edge(tally.seen, wires.changes, tally.group, wires.time + 1, end_of_time)
+  }
+
   tallies
 }
 
-// As a flip-flop would, a sample sees the values from just before the edge.
+// Takes the samples of the wires' current time.
 fn sample_edges(edit tallies: [Tally], wirings: [Wiring], wires: Wires) {
-  for at, wiring in wirings {
-    if edge_between(wires.before[wiring.clock], wires.now[wiring.clock]) == tallies[at].group.edge {
-      tallies[at].add(wires.time, wiring.signals.map(slot => wires.before[slot]))
-    }
+  proved require are_sampled(tallies, wirings, wires.names, wires.changes, wires.time)
+  claim are_sampled(tallies, wirings, wires.names, wires.changes, wires.time + 1)
+  claim every at in 0..tallies.size { identical(tallies[at].group, (old tallies)[at].group) }
+
+  for at, wiring in wirings { sample_edge(edit tallies[at], wiring, wires) }
+}
+
+fn sample_edge(edit tally: Tally, wiring: Wiring, wires: Wires) {
+  proved require is_wiring_of(wiring, tally.group, wires.names)
+  proved require are_samples(tally.seen, wires.changes, tally.group, wires.time)
+  claim identical(tally.group, old tally.group)
+  claim are_samples(tally.seen, wires.changes, tally.group, wires.time + 1)
+
+  if edge_between(wires.before[wiring.clock], wires.now[wiring.clock]) == tally.group.edge {
+    tally.add(wires.time, wiring.signals.map(slot => wires.before[slot]))
   }
 }
 
