@@ -30,6 +30,14 @@ pub type Reader {
   is_in_header: Bool = true,
   time: u64 = 0,
 }
+  // A change goes to each signal that was declared with its code, and to no other.
+  claim every code, slots in @slots_by_code {
+    every slot in slots { @codes.get(slot) == some(some(code)) }
+  }
+
+  claim every slot, declared in @codes {
+    if declared is some(code) { @slots_by_code.get(code) is some(slots) and slots.has(slot) }
+  }
 
 // Is given the time, the slot and the new value for each change of a wanted signal, in order.
 pub type OnChange = fn(u64, Size, Value)
@@ -203,12 +211,37 @@ fn Reader.read_change(edit self, word: [u8], on_change: OnChange) {
 // Beside Verilog's x and z, these are what a VHDL simulator writes for a std_logic.
 const unknown_bits = ascii_set("xXzZuUwWlLhH-")
 
-// The value is none if a bit is unknown, or the number needs more than 64 bits.
+spec fn are_known(bits: [u8]) -> Bool {
+  every bit in bits { bit == '0' or bit == '1' }
+}
+
+spec fn number_in(bits: [u8]) -> Int {
+  claim result >= 0
+
+  last = bits.last() else return 0
+  2 * number_in(bits[..bits.size - 1]) + if last == '1' { 1 } else { 0 }
+}
+
+// Any number of zeros may come first, and a number that's too large never wraps into a bin.
+spec fn is_value_of(value: Value, bits: [u8]) -> Bool {
+  if are_known(bits) and number_in(bits) < 1 << 64 {
+    value is some(number) and number == number_in(bits)
+  } else {
+    value is none
+  }
+}
+
 fn Reader.value_of(self, bits: [u8]) -> Value {
+  claim if succeeds { is_value_of(result, bits) }
+  claim fails
+    == (bits.is_empty() or any bit in bits { not (bit is '0' | '1' or unknown_bits.has(bit)) })
+
   if bits.is_empty() { fail @malformed("a value has no bits") }
 
   var number: u64 = 0, is_number = true
-  for bit in bits {
+  for at, bit in bits {
+    invariant is_value_of(if is_number { number } else { none }, bits[..at])
+
     if bit == '0' or bit == '1' {
       if number >> 63 != 0 { is_number = false }
       number = (number <<% 1) | u64(bit - '0')
