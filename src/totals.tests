@@ -1,9 +1,9 @@
 import tasks
-import server/scenarios { wait }
+import server/scenarios { TestClient, becomes_true, kill, start, wait }
 import server/test_db
 import ./cover { alu }
 import ./evaluation { trace_of }
-import ./main { change_database, logged_in, new_group, new_bench, skip_days, with_server }
+import ./main { Bench, change_database, logged_in, new_group, new_bench, skip_days, with_server }
 
 with scenarios
 
@@ -112,5 +112,102 @@ test "the database itself refuses to judge a run again, or to count one twice or
     expect change_database(
       "insert into run_counts select project_id, {failed}, group_id, counts from run_counts"
     ) fails e and e.status == 500
+  })
+}
+
+// ## Any order of runs and nights
+
+type Night = Int where 0 <= it <= 3
+type Trace = adds | divides | has_no_samples | is_illegal | is_damaged
+
+// An upload isn't waited for, so a later action may come before its run is evaluated.
+type Action = upload(Night, Trace) | upload_three(Night, Trace) | send_again | add_group | crash
+type Actions = List<Action> where it.size <= 12
+
+// It was sampled for the first `group_count` groups.
+data SentRun { night: Int, trace: Trace, group_count: Int }
+
+fn samples_in(trace: Trace) -> List<(Int, Int)> {
+  match trace {
+    :adds => [(0, 1), (0, 200), (0, 1)]
+    :divides | :is_damaged => [(1, 1), (2, 99)]
+    :has_no_samples => []
+    :is_illegal => [(1, 200), (3, 1)]
+  }
+}
+
+fn Bench.send(self, number: Int, trace: Trace) {
+  text = trace_of(samples_in(trace)) + if trace is :is_damaged { "oops" } else { "" }
+  expect @upload("run {number}", text).status() == 202
+}
+
+// The clock stays on 03-01 at about 09:00. Moving the start of the night by whole days lets a run
+// arrive for any night from 02-20, as one does that's evaluated late.
+fn set_night(night: Int) {
+  change_database("update project set night_starts_at_hour = {(9 - night) * 24 - 12}")
+}
+
+fn date_of(night: Int) -> Text { "2027-02-{20 + night}" }
+
+// Returns the runs and the samples, each bin's hits, and then each cross bin's.
+fn shown_totals(engineer: TestClient, group: Str, night: Int) -> List<Int> {
+  coverage = engineer.get("{group}/coverage?night={date_of(night)}")
+  cross_bins = engineer.get("{group}/cross-bins?night={date_of(night)}")
+  List.filled_by(2, at => coverage.int_at(["runs", "samples"][at]))
+    + List.filled_by(7, at => coverage.int_at("signals.{at / 4}.bins.{at % 4}.hits"))
+    + List.filled_by(12, at => cross_bins.int_at("items.{at}.hits"))
+}
+
+// The same, worked out from the runs and from alu's definition.
+fn expected_totals(runs: [SentRun]) -> List<Int> {
+  samples = runs.flat_map(run => samples_in(run.trace))
+  values_of_b = [0, 1, 200]
+  List.filled_by(2, at => [runs.size, samples.size][at])
+    + List.filled_by(4, bin => samples.count(((op, _)) => op == bin))
+    + List.filled_by(3, bin => samples.count(((_, b)) => b == values_of_b[bin]))
+    + List.filled_by(12, at => samples.count(sample => sample == (at / 3, values_of_b[at % 3])))
+}
+
+test "each night's totals are the sum of its accepted runs and earlier ones, in any order" (
+  actions: Actions,
+) {
+  set_time_limit(5m)
+  with_server(() => {
+    bench = new_bench(logged_in("admin"))
+    var groups: List<Text> = [bench.group], sent = List<SentRun>()
+    for action in actions {
+      match action {
+        :upload(night, trace) | :upload_three(night, trace) => {
+          set_night(night)
+          count = if action is :upload_three(_, _) { 3 } else { 1 }
+          _ = tasks.map_index(count, n => bench.send(sent.size + n, trace))
+          sent.grow_by(count, SentRun { night, trace, group_count: groups.size })
+        }
+        :send_again => if sent.last() is some(run) { bench.send(sent.size - 1, run.trace) }
+        :add_group => groups.push(
+          new_group(bench.engineer, bench.project, alu.replace("alu", "alu {groups.size}"))
+        )
+        :crash => {
+          kill()
+          start([])
+        }
+      }
+    }
+
+    queued = "{bench.project}/runs?status=queued"
+    expect becomes_true(15m, () => bench.engineer.get(queued).int_at("items.size") == 0)
+
+    for at, group in groups {
+      accepted =
+        sent.filter(run => at < run.group_count and run.trace is not :is_illegal | :is_damaged)
+      for night in -1..=4 {
+        expect shown_totals(bench.engineer, group, night)
+          == expected_totals(accepted.filter(run => run.night <= night))
+
+        own = bench.engineer.get("{group}/comparison?own_runs_only=true&night={date_of(night)}")
+        expect [own.int_at("after.runs"), own.int_at("after.samples")]
+          == expected_totals(accepted.filter(run => run.night == night))[..2]
+      }
+    }
   })
 }
