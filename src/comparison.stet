@@ -9,10 +9,11 @@ import ./access { Engineer }
 import ./cover { Group }
 import ./coverage { Figures }
 import ./groups
+import ./merge { Total }
 import ./projects
 import ./reports { BinPage, Paging }
 import ./tally { Counts }
-import ./totals { Total }
+import ./totals
 
 pub fn add_routes(edit router: http.Router<Text>) {
   // These work out the kind of every cross bin.

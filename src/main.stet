@@ -19,8 +19,15 @@ import ./projects
 import ./reports
 import ./runner_keys
 import ./runs
+import ./totals
 import ./uploads
 import ./worker
+
+// The claims on these functions cover every run that's judged, and every change to the totals.
+claim never uses runs.save_outcome except [worker.save]
+claim never uses totals.add_run except [worker.save]
+claim never uses totals.add_to_group except [totals.add_run]
+claim never uses totals.save except [totals.add_to_group]
 
 fn add_routes(edit router: http.Router<Text>) {
   accounts.add_routes(edit router)

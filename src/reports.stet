@@ -11,9 +11,10 @@ import ./cover { Group }
 import ./coverage { Figures }
 import ./cross
 import ./groups
+import ./merge { Total }
 import ./projects
 import ./signals { Kind }
-import ./totals { Total }
+import ./totals
 
 pub fn add_routes(edit router: http.Router<Text>) {
   // These work out the kind of every cross bin.

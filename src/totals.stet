@@ -1,20 +1,20 @@
-// Each group's running totals. A group has a row for each night on which it had an accepted run,
-// with the sum of the runs of that night and all earlier ones.
+// Keeps each group's running totals in the database. merge.stet says what its rows hold.
 import error
 import json
 import sql { Row }
 import time { Date }
+import server/auth
 import server/db { Tx }
 import server/owned { Tenant }
 import ./access
 import ./cover { Group }
-import ./merge
+import ./merge { Nightly, Total, adds_run }
 import ./tally { Counts }
 import ./verdict { Verdict }
 
-pub data Total { runs: Int, counts: Counts }
+data Stored is Row { night: Date, runs: Int, counts: json.AsText<Counts> }
 
-data Stored is Row { runs: Int, counts: json.AsText<Counts> }
+fn Stored.total(self) -> Total { Total { runs: @runs, counts: @counts.value } }
 
 // Returns what one run added to a group's totals, if it added anything.
 pub fn of_run(edit tx: Tx, project: Tenant, group: Int, run: Int) -> Total? {
@@ -42,11 +42,19 @@ pub fn night_before(night: Date) -> Date {
 
 fn latest(edit tx: Tx, project: Tenant, group: Int, night: Date) -> Total? {
   stored = try tx.one<Stored>("""
-    select runs, counts from {access.totals(project)}
+    select night, runs, counts from {access.totals(project)}
     where group_id = {group} and night <= {night} order by night desc limit 1
     """)
 
-  Total { runs: stored.runs, counts: stored.counts.value }
+  stored.total()
+}
+
+fn later_than(edit tx: Tx, project: Tenant, group: Int, night: Date) -> List<Nightly> {
+  tx.all<Stored>("""
+    select night, runs, counts from {access.totals(project)}
+    where group_id = {group} and night > {night} order by night
+    """)
+    .map(stored => Nightly { night: stored.night, total: stored.total() })
 }
 
 // `groups` has the ids of the groups that the run was sampled for, in the same order.
@@ -59,34 +67,61 @@ pub fn add_run(
   verdict: Verdict,
 ) {
   // Otherwise two runs could each add to the totals as they were before the other.
+  claim before add_to_group(_, _, _, _, _, _) {
+    any Tx.lock<auth.TenantMarker>(_, locked) returned _ { identical(locked, project) }
+  }
+
+  // Each group gets its own counts, once. A run that wasn't accepted adds nothing.
+  claim before add_to_group(_, to_project, of_run, of_night, group, counts) {
+    identical(to_project, project)
+      and of_run == run
+      and of_night == night
+      and verdict is :accepted(all)
+      and all.get(add_to_group.calls.size) == some(counts)
+      and groups.get(add_to_group.calls.size) == some(group)
+  }
+
+  claim if succeeds and verdict is :accepted(all) {
+    add_to_group.calls.size == all.size and add_to_group never failed
+  }
+
   tx.lock(project)
-
   for at, counts in merge.contribution(verdict) {
-    // Its primary key refuses to count a run twice.
-    tx.execute("""
-      insert into {access.run_counts(project)} (run_id, group_id, counts)
-      values ({run}, {groups[at]}, {json.AsText(counts)})
-      """)
-
-    // A run may be evaluated after those of a later night, whose totals have to include it too.
-    later = tx.all<Date>(
-      "select night from {access.totals(project)} where group_id = {groups[at]} and night > {night}"
-    )
-    for each_night in later + [night] {
-      add_to_night(edit tx, project, groups[at], each_night, counts)
-    }
+    add_to_group(edit tx, project, run, night, groups[at], counts)
   }
 }
 
-fn add_to_night(edit tx: Tx, project: Tenant, group: Int, night: Date, counts: Counts) {
-  total = match latest(edit tx, project, group, night) {
-    some(before) => Total { runs: before.runs + 1, counts: merge.sum(before.counts, counts) }
-    none => Total { runs: 1, counts }
+fn add_to_group(edit tx: Tx, project: Tenant, run: Int, night: Date, group: Int, counts: Counts) {
+  // What's saved is what was loaded, plus this run.
+  claim before save(_, _, to_group, of_run, recorded, rows) {
+    to_group == group
+      and of_run == run
+      and recorded == counts
+      and last latest(_, _, group, night) returned so_far
+      and last later_than(_, _, group, night) returned later
+      and adds_run(rows, so_far, later, night, counts)
   }
 
+  claim save.calls.size <= 1
+  claim if succeeds { save returned _ }
+
+  so_far = latest(edit tx, project, group, night)
+  later = later_than(edit tx, project, group, night)
+  save(edit tx, project, group, run, counts, merge.with_run(so_far, later, night, counts))
+}
+
+fn save(edit tx: Tx, project: Tenant, group: Int, run: Int, counts: Counts, rows: [Nightly]) {
+  // Its primary key refuses to count a run twice.
   tx.execute("""
-    insert into {access.totals(project)} (group_id, night, runs, counts)
-    values ({group}, {night}, {total.runs}, {json.AsText(total.counts)})
-    on conflict (project_id, group_id, night) do update set runs = excluded.runs, counts = excluded.counts
+    insert into {access.run_counts(project)} (run_id, group_id, counts)
+    values ({run}, {group}, {json.AsText(counts)})
     """)
+
+  for row in rows {
+    tx.execute("""
+      insert into {access.totals(project)} (group_id, night, runs, counts)
+      values ({group}, {row.night}, {row.total.runs}, {json.AsText(row.total.counts)})
+      on conflict (project_id, group_id, night) do update set runs = excluded.runs, counts = excluded.counts
+      """)
+  }
 }

@@ -73,6 +73,20 @@ fn evaluate(project: Tenant, work: Work) -> Outcome {
 
 // This is the transaction that ends the job, so it commits once for each run.
 fn save(project: Tenant, edit tx: Tx, work: Work, ending: jobs_sql.Outcome<Outcome>) {
+  // The verdict that's added to the totals is the one that the run shows, and none is left out.
+  claim before totals.add_run(_, _, run, night, sampled, verdict) {
+    not totals.add_run called
+      and night == work.night
+      and sampled == work.groups
+      and any runs.save_outcome(_, _, judged, outcome) returned _ {
+        judged == run and outcome.verdict == verdict
+      }
+  }
+
+  claim if succeeds {
+    after runs.save_outcome(_, _, _, _) returned _ { totals.add_run returned _ }
+  }
+
   match ending {
     :answered(outcome) => {
       runs.save_outcome(edit tx, project, work.run, outcome)
