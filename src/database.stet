@@ -112,5 +112,101 @@ pub Migrations is db.Schema {
       "run_counts",
       "exists (select 1 from run where run.id = new.run_id and run.status = 'accepted')",
     ),
+
+    // The rest keep each night's total equal to the sum of its runs' counts. Adding up every run
+    // again would slow as they pile up, so they check that each commit adds just its own run.
+    // `position` is the order in which counts were added. A build that doesn't set `last_run` can't
+    // accept a run.
+    db.step(
+      "add_counts_position",
+      """
+        alter table run_counts add column position bigint not null default 0;
+        create sequence run_counts_position owned by run_counts.position;
+        alter table run_counts alter position set default nextval('run_counts_position')
+        """,
+    ),
+    db.step("add_total_last_run", "alter table total add column last_run bigint").block_rollback(),
+    db_rules.on_update("counts_never_change", "run_counts", "false"),
+    db_rules.on_delete("counts_are_never_deleted", "run_counts", "false"),
+    db_rules.on_delete("totals_are_never_deleted", "total", "false"),
+    db_rules.on_update(
+      "accepted_run_has_its_counts",
+      "run",
+      """
+        new.status <> 'accepted' or json_array_length(new.report::json -> 'groups')
+          = (select count(*) from run_counts where project_id = new.project_id and run_id = new.id)
+        """,
+    ),
+
+    // The last two are plain triggers. As db_rules they made all projects take turns to commit, and
+    // a large project's runs took over twice as long. They rely on the project's lock instead.
+    // 23R01 is the code that db_rules raise, so the log names the rule.
+    db.step(
+      "counts_reach_every_night",
+      """
+        create function counts_reach_every_night() returns trigger language plpgsql
+        set plan_cache_mode = force_generic_plan as $$
+        declare
+          own_night date := (select night from run where id = new.run_id);
+        begin
+          if (
+            select min(night) = own_night and every(last_run is not distinct from new.run_id) from total
+            where project_id = new.project_id and group_id = new.group_id and night >= own_night
+          ) is not true then
+            raise using errcode = '23R01', constraint = tg_name;
+          end if;
+          return null;
+        end $$;
+        create constraint trigger counts_reach_every_night after insert on run_counts
+          deferrable initially deferred for each row execute function counts_reach_every_night()
+        """,
+    ),
+
+    // This compares the runs, the samples and each signal's bins. Reading a million cross bins too
+    // would take half a second for each run. They're saved in the same text, and their sums are
+    // proved.
+    db.step(
+      "total_adds_one_run",
+      """
+        create function samples_and_bins(counts text) returns bigint[] language sql immutable
+        return string_to_array(translate(split_part(counts, ',"cross_bins"', 1), '[]"\{:samplebin', ''), ',')::bigint[];
+
+        create function total_adds_one_run() returns trigger language plpgsql
+        set plan_cache_mode = force_generic_plan as $$
+        declare
+          own_night date := (select night from run where id = new.last_run);
+          added run_counts;
+          base total;
+          belongs boolean;
+        begin
+          select * into added from run_counts
+          where project_id = new.project_id and group_id = new.group_id and run_id = new.last_run;
+
+          if tg_op = 'INSERT' then
+            select * into base from total
+            where project_id = new.project_id and group_id = new.group_id and night < new.night
+            order by night desc limit 1;
+            belongs := own_night = new.night;
+          else
+            base := old;
+            belongs := (new.group_id, new.night) = (old.group_id, old.night) and own_night <= new.night
+              and added.position > coalesce((
+                select position from run_counts
+                where project_id = old.project_id and group_id = old.group_id and run_id = old.last_run), 0);
+          end if;
+
+          if (belongs and new.runs = coalesce(base.runs, 0) + 1 and not exists (
+            select from unnest(samples_and_bins(base.counts), samples_and_bins(added.counts), samples_and_bins(new.counts))
+              as number (was, gained, becomes)
+            where becomes is distinct from coalesce(was, 0) + gained
+          )) is not true then
+            raise using errcode = '23R01', constraint = tg_name;
+          end if;
+          return null;
+        end $$;
+        create trigger total_adds_one_run after insert or update on total
+          for each row execute function total_adds_one_run()
+        """,
+    ),
   ]
 }

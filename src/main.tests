@@ -95,6 +95,13 @@ pub fn skip_days(count: Int) {
   start([])
 }
 
+// Sends statements that the server itself never would, in one transaction.
+pub fn commit_all(statements: [Sql]) {
+  with db.Pool = db.new_pool(), db.Db = test_db.of_scene() {
+    db.transaction(tx => for statement in statements { tx.execute(db.unchecked(statement)) })
+  }
+}
+
 // Sends a statement that the server itself never would.
 pub fn change_database(statement: Sql) {
   with db.Pool = db.new_pool(), db.Db = test_db.of_scene() {

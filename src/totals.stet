@@ -119,9 +119,10 @@ fn save(edit tx: Tx, project: Tenant, group: Int, run: Int, counts: Counts, rows
 
   for row in rows {
     tx.execute("""
-      insert into {access.totals(project)} (group_id, night, runs, counts)
-      values ({group}, {row.night}, {row.total.runs}, {json.AsText(row.total.counts)})
-      on conflict (project_id, group_id, night) do update set runs = excluded.runs, counts = excluded.counts
+      insert into {access.totals(project)} (group_id, night, runs, counts, last_run)
+      values ({group}, {row.night}, {row.total.runs}, {json.AsText(row.total.counts)}, {run})
+      on conflict (project_id, group_id, night)
+      do update set runs = excluded.runs, counts = excluded.counts, last_run = excluded.last_run
       """)
   }
 }

@@ -143,11 +143,11 @@ fn Bench.send(self, number: Int, trace: Trace) {
 
 // The clock stays on 03-01 at about 09:00. Moving the start of the night by whole days lets a run
 // arrive for any night from 02-20, as one does that's evaluated late.
-fn set_night(night: Int) {
+pub fn set_night(night: Int) {
   change_database("update project set night_starts_at_hour = {(9 - night) * 24 - 12}")
 }
 
-fn date_of(night: Int) -> Text { "2027-02-{20 + night}" }
+pub fn date_of(night: Int) -> Text { "2027-02-{20 + night}" }
 
 // Returns the runs and the samples, each bin's hits, and then each cross bin's.
 fn shown_totals(engineer: TestClient, group: Str, night: Int) -> List<Int> {
