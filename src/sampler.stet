@@ -90,9 +90,6 @@ fn Wires.set(edit self, time: u64, slot: Size, value: Value) {
   prove every each in 0..@names.size {
     value_before(@changes, @names[each], time + 1) == @now[each]
       and if time > @time { value_before(@changes, @names[each], time) == @now[each] }
-  } by {
-    value_lasts(@changes, @names[each], @time + 1, time + 1)
-    if time > @time { value_lasts(@changes, @names[each], @time + 1, time) }
   }
 
   if time > @time {

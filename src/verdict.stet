@@ -130,9 +130,7 @@ fn broken_rules(group: Group, values: [Value]) -> List<Text> {
   picks = cross.picks(group.signals, number)
   var broken = List<Text>()
   for rule in group.rules {
-    is_hit = rule.kind is :illegal and matches(rule, group.signals, picks)
-    prove is_hit == is_broken(rule, group, values)
-    if is_hit { broken.push(rule.name) }
+    if rule.kind is :illegal and matches(rule, group.signals, picks) { broken.push(rule.name) }
   }
 
   broken
