@@ -168,10 +168,7 @@ fn expected_totals(runs: [SentRun]) -> List<Int> {
     + List.filled_by(12, at => samples.count(sample => sample == (at / 3, values_of_b[at % 3])))
 }
 
-test "each night's totals are the sum of its accepted runs and earlier ones, in any order" (
-  actions: Actions,
-) {
-  set_time_limit(5m)
+fn check_totals_after(actions: [Action]) {
   with_server(() => {
     bench = new_bench(logged_in("admin"))
     var groups: List<Text> = [bench.group], sent = List<SentRun>()
@@ -210,4 +207,21 @@ test "each night's totals are the sum of its accepted runs and earlier ones, in 
       }
     }
   })
+}
+
+test "each night's totals are the sum of its accepted runs and earlier ones, in any order" (
+  actions: Actions,
+) {
+  set_time_limit(5m)
+  check_totals_after(actions)
+}
+
+// A quick run draws only a few orders, so these are always tried.
+test "the totals are right for three runs on three nights, in every order" {
+  set_time_limit(5m)
+  check_totals_after([
+    :upload(each(0..3), :adds),
+    :upload(each(0..3), :divides),
+    :upload(each(0..3), :adds),
+  ])
 }
