@@ -1,5 +1,5 @@
 import tasks
-import server/scenarios { anonymous, becomes_true, kill, start, wait }
+import server/scenarios { TestClient, anonymous, becomes_true, kill, start, wait }
 import server/test_db
 import ./evaluation { trace_of }
 import ./main {
@@ -35,21 +35,23 @@ test "a key ends when it's revoked, or when its maker leaves the project" {
   })
 }
 
+fn change_password(engineer: TestClient) {
+  change = json.object()
+    .text("old_password", password_of(engineer.name))
+    .text("new_password", "known only to {engineer.name}")
+    .finish()
+  expect engineer.post("/password", change).status() == 200
+}
+
+fn disable(engineer: TestClient) {
+  expect logged_in("admin").post("/accounts/{id_of(engineer.name)}/disable", "").status() == 204
+}
+
 test "a key ends when its maker changes their password or is disabled" {
   with_server(() => {
     bench = new_bench(add_engineer("bo"))
     expect bench.upload("a", trace_of([])).status() == 202
-
-    if each(true, false) {
-      change = json.object()
-        .text("old_password", password_of("bo"))
-        .text("new_password", "known only to bo")
-        .finish()
-      expect bench.engineer.post("/password", change).status() == 200
-    } else {
-      expect logged_in("admin").post("/accounts/{id_of("bo")}/disable", "").status() == 204
-    }
-
+    if each(true, false) { change_password(bench.engineer) } else { disable(bench.engineer) }
     expect bench.upload("b", trace_of([])).status() == 401
   })
 }
@@ -99,6 +101,30 @@ test "an upload makes no run if its key is revoked before it ends" {
     )
 
     expect revocation.status() == 204 and upload.status() == 401
+    expect test_db.rows("select id from run").is_empty()
+  })
+}
+
+test "an upload makes no run if its key's maker loses their access before it ends" {
+  with_server(() => {
+    bench = new_bench(add_engineer("bo"))
+    expect bench.engineer.put("{bench.project}/members/{id_of("admin")}", "").status() == 204
+    ending = each("leaves", "changes their password", "is disabled")
+    slow = Bench { ..copy bench, runner: bench.runner.with_slow_body(10s) }
+    (upload, _) = tasks.all(
+      () => slow.upload("a", trace_of(List.filled(100, (0, 1)))),
+      () => {
+        wait(5s)
+        match ending {
+          "leaves" =>
+            expect bench.engineer.delete("{bench.project}/members/{id_of("bo")}").status() == 204
+          "changes their password" => change_password(bench.engineer)
+          else => disable(bench.engineer)
+        }
+      },
+    )
+
+    expect upload.status() == 401
     expect test_db.rows("select id from run").is_empty()
   })
 }
