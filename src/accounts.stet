@@ -1,6 +1,7 @@
 // Engineers' accounts. The admin adds and disables them.
 import json { Json }
 import server/account { Password }
+import server/api_keys_sql
 import server/db { Tx }
 import server/http { Anyone, NoLimit, Request, Response, SignedIn, Staff }
 import server/members
@@ -37,7 +38,10 @@ fn change_password(caller: SignedIn<Text>, request: Request, change: PasswordCha
     change.old_password,
     change.new_password,
     accounts,
-    (_, member) => member.to_response(),
+    (tx, member) => {
+      revoke_keys(edit tx, caller.id)
+      member.to_response()
+    },
   )
 }
 
@@ -48,4 +52,9 @@ fn add_account(_: Staff<Text>, request: Request) -> Response {
 
 fn disable(admin: Staff<Text>, edit tx: Tx, id: Str) {
   members.disable(edit tx, id, members.as_staff(admin), accounts)
+  revoke_keys(edit tx, id)
 }
+
+// The library would refuse these keys' next calls anyway. Revoking them also stops an upload that's
+// under way.
+fn revoke_keys(edit tx: Tx, maker: Str) { api_keys_sql.revoke_member_keys(edit tx, maker) }
