@@ -51,6 +51,21 @@ test "a malformed trace isn't accepted, and doesn't hide an earlier illegal samp
   expect evaluate([alu], trace_of([(1, 0)]) + damage).verdict is :failed([_])
 }
 
+test "damage that hides an illegal sample doesn't get its run accepted" {
+  start = "#0 0c b0 o b1 b #5 1c #10 0c\n"
+  trace = each(
+    header + start + "$ b11 o #15 1c $comment done $end",
+    header + start + "$dumpal b11 o $end #15 1c",
+    header + start + "b11 q #15 1c",
+    header + start + "b11 o #15 running\n1c",
+    header + start + "\0".repeat(16) + "#20 0c",
+    header.replace("clk $end", "clk") + start + "b11 o #15 1c",
+    header.replace("$enddefinitions $end", "$enddefinitions") + "$dumpvars 0c b11 o $end #5 1c",
+  )
+
+  expect evaluate([alu], trace).verdict is :unreadable
+}
+
 // ## A model
 // It's written from the spec and from alu's definition, and calls none of the code.
 
