@@ -37,7 +37,7 @@ const levels: List<u64> = [
   0xffff_ffff_ffff_ffff,
 ]
 
-fn pick<T: Copy>(edit rng: Rng, items: [T]) -> T { items[rng.below(items.size)] }
+pub fn pick<T: Copy>(edit rng: Rng, items: [T]) -> T { items[rng.below(items.size)] }
 
 // ## Groups
 

@@ -1,3 +1,6 @@
+import random
+import ./model { pick }
+
 const header: Str = """
   $date today $end
   $comment not a $var at all $end
@@ -108,4 +111,98 @@ test "damage is refused or read, and never panics" (at: u16, damage: List<u8>) {
   trace = header + "#0 0! b101 # #5 1!"
   cut = Int(at) % trace.size
   _ = changes_in(concat([trace.bytes[..cut], damage, trace.bytes[cut..]]), ["top.clk"]) catch _ {}
+}
+
+// ## Nothing but a comment is passed over
+
+const watched: List<Text> = [
+  "top.clk", "top.alu.data", "top.alu.op", "top.alu.flags[3]", "top.gain",
+]
+
+const watched_codes: List<Text> = ["!", "#", "$end", "%", "&"]
+
+// Returns the changes that were read, and whether that was the whole trace.
+fn read_until_damage(trace: Str, names: [Text], chunk_size: Size = 1 << 20) -> (List<Text>, Bool) {
+  var reader = Reader(names), changes = List<Text>()
+  {
+    for chunk in trace.bytes.chunks(chunk_size) {
+      reader.add(chunk, (time, slot, value) => changes.push(show(time, names[slot], value)))
+    }
+
+    reader.finish((time, slot, value) => changes.push(show(time, names[slot], value)))
+  } catch _ {
+    return (changes, false)
+  }
+
+  (changes, true)
+}
+
+test "a header that has lost an $end is refused, or gives the same changes" {
+  body = "#0 $dumpvars 0! b1 # b1 $end 1% r1 & $end #5 1!"
+  lines = header.lines()
+  at = each(0..lines.size)
+  damaged =
+    List.filled_by(lines.size, n => copy lines[n].trim_suffix(if n == at { "$end" } else { "" }))
+  (changes, is_whole) = read_until_damage(damaged.join("\n") + "\n" + body, watched)
+  expect not is_whole or changes == changes_in(header + body, watched)
+}
+
+// The same as read_until_damage for what follows the header, by IEEE 1364's grammar. It watches the
+// first `count` signals.
+fn read_plainly(body: Str, count: Size) -> (List<Text>, Bool) {
+  var words = body.split(' ').filter(word => word != "").reversed()
+  var changes = List<Text>(), time: u64 = 0, is_in_comment = false
+  while words.pop() is some(word) {
+    if word.has('\0') { return (changes, false) }
+    if is_in_comment or word == "$comment" {
+      is_in_comment = word != "$end"
+    } else if word.strip_prefix("#")?.to_u64() is some(next) and next >= time {
+      time = next
+    } else if word is not "$dumpall" | "$end" {
+      (value, code): (Value, Str) = match word {
+        "b0" | "b1" => (word[1..].to_u64(), words.pop() else "")
+        _ if word[0] is 'r' | 's' => (none, words.pop() else "")
+        _ if word[0] is '0' | '1' | 'x' => (word[..1].to_u64(), word[1..])
+        else => return (changes, false)
+      }
+
+      slot = watched_codes.find_where(each => each == code) else return (changes, false)
+      if slot < count { changes.push(show(time, watched[slot], value)) }
+    }
+  }
+
+  (changes, not is_in_comment)
+}
+
+const sound_items: List<Text> = [
+  "0!",
+  "1!",
+  "x%",
+  "b1 #",
+  "b0 $end",
+  "r1 &",
+  "$dumpall 1% $end",
+  "$comment a $var 1! $end",
+]
+
+// A stray word is one of the first and then one of the second, which may happen to make sense.
+const stray_starts: List<Text> = ["", "1", "x", "r", "s", "#", "$"]
+const stray_ends: List<Text> = ["", "!", "!!", "#", "q", "7", "\0", "end", "comment", "dumpal"]
+
+test "a trace is read as far as its first word that makes no sense, and no further" (seed: u64) {
+  var rng = random.new(seed)
+  for _ in 0..20 {
+    var body = ""
+    for step in 0..rng.below(16) {
+      body.add(match rng.below(10) {
+        0 => "{pick(edit rng, stray_starts)}{pick(edit rng, stray_ends)} "
+        1 | 2 => "#{step} "
+        else => "{pick(edit rng, sound_items)} "
+      })
+    }
+
+    count = rng.between(0, watched.size)
+    expect read_until_damage(header + body, watched[..count], rng.between(1, 50))
+      == read_plainly(body, count)
+  }
 }
