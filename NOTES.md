@@ -32,6 +32,7 @@
 
 ### Runs
 - A run is `queued`, and then `accepted`, `failed`, `unreadable` (its trace is malformed) or `abandoned` (the server failed 20 times to evaluate it). That's final.
+- A trace is malformed if it has a control character, a change to a code that no `$var` declares, or a keyword after its header that IEEE 1364 doesn't have. Declared codes are remembered in fixed memory, so with a million signals about one stray code in 80 goes unnoticed.
 - An illegal sample in any group fails the whole run, even if the trace is malformed further on: it's sampled as if it ended just before the damage. Times in a report are in units of its `timescale`.
 - A run's name is unique in its project, for good. Sending the same name and trace again gives the same run, and another trace under that name gets 409.
 - A run belongs to the night in which its upload ended. A night is 24 hours long, and goes by the UTC date on which it starts.

@@ -1,5 +1,6 @@
 // Reads a value change dump (IEEE 1364) in chunks, and follows the signals that it's asked for.
 // Its memory doesn't grow with the trace.
+import ./code_filter { CodeFilter }
 import ./signals { Value }
 
 pub data Malformed { line: Int, reason: Literal }
@@ -18,7 +19,8 @@ type Expected = command | declaration_word(Declaration) | skipped_word | code_fo
 pub type Reader {
   slots_by_name: Map<List<u8>, Size>,
   slots_by_code: Map<List<u8>, List<Size>> = Map(),
-  codes: List<List<u8>?>,  // by slot, once the signal is declared
+  codes: List<List<u8>?>,      // by slot, once the signal is declared
+  declared_codes: CodeFilter,  // of all the signals, wanted or not
   pub readonly timescale: Text? = none,
 
   line: Int = 1,
@@ -46,7 +48,7 @@ pub type OnChange = fn(u64, Size, Value)
 pub fn Reader.new(names: [Text]) -> Reader {
   var slots_by_name = Map<List<u8>, Size>()
   for slot, name in names { slots_by_name[copy name.bytes] = slot }
-  Reader { slots_by_name, codes: List.filled(names.size, none) }
+  Reader { slots_by_name, codes: List.filled(names.size, none), declared_codes: CodeFilter() }
 }
 
 pub fn Reader.is_declared(self, name: Str) -> Bool {
@@ -58,6 +60,7 @@ pub fn Reader.add(edit self, chunk: [u8], on_change: OnChange) {
   var start = 0
   for at, byte in chunk {
     if byte > ' ' { continue }
+    if not byte.is_space() { fail @malformed("there's a control character") }
     @end_word(chunk[start..at], on_change)
     if byte == '\n' { @line += 1 }
     start = at + 1
@@ -104,8 +107,9 @@ fn Reader.read_word(edit self, word: [u8], on_change: OnChange) {
 
 // ## Keywords
 
-fn Reader.read_keyword(edit self, word: [u8]) {
-  @expected = match word {
+// Returns none for a keyword that IEEE 1364 doesn't have.
+fn expected_after(keyword: [u8]) -> Expected? {
+  match keyword {
     "$scope" => :declaration_word(:scope)
     "$upscope" => :declaration_word(:upscope)
     "$var" => :declaration_word(:variable)
@@ -113,8 +117,15 @@ fn Reader.read_keyword(edit self, word: [u8]) {
     "$enddefinitions" => :declaration_word(:end_definitions)
     // These only surround ordinary changes.
     "$dumpvars" | "$dumpall" | "$dumpon" | "$dumpoff" | "$end" => :command
-    else => :skipped_word
+    "$comment" | "$date" | "$version" | "$vcdclose" => :skipped_word
+    else => none
   }
+}
+
+fn Reader.read_keyword(edit self, word: [u8]) {
+  // Simulators add keywords of their own to the header. Skipping one later could skip changes.
+  @expected = expected_after(word)
+    else if @is_in_header { :skipped_word } else { fail @malformed("this isn't a VCD keyword") }
 
   if @expected is :declaration_word(_) and not @is_in_header {
     fail @malformed("a declaration comes after $enddefinitions")
@@ -125,7 +136,11 @@ fn Reader.read_declaration_word(edit self, declaration: Declaration, word: [u8])
   // A variable's code can be any word, even $end.
   is_code = declaration is :variable and @words.size == 2
   if word != "$end" or is_code {
-    if @words.size == max_declaration_words { fail @malformed("a declaration has no $end") }
+    is_keyword = not is_code and expected_after(word) is not none
+    if is_keyword or @words.size == max_declaration_words {
+      fail @malformed("a declaration has no $end")
+    }
+
     @words.push(copy word)
     return
   }
@@ -166,6 +181,7 @@ fn Reader.declare(edit self, words: [List<u8>]) {
   }
 
   code = words[2]
+  @declared_codes.add(code)
   reference = words[3..].join([])
   slot = @slots_by_name.get(concat([@path, without_bit_range(reference)])) else return
   if @codes[slot] is some(earlier) {
@@ -256,6 +272,9 @@ fn Reader.value_of(self, bits: [u8]) -> Value {
 }
 
 fn Reader.report(self, code: [u8], value: Value, on_change: OnChange) {
-  slots = @slots_by_code.get(code) else return
-  for slot in slots { on_change(@time, slot, value) }
+  if @slots_by_code.get(code) is some(slots) {
+    for slot in slots { on_change(@time, slot, value) }
+  } else if not @declared_codes.may_have(code) {
+    fail @malformed("no $var has this value's code")
+  }
 }

@@ -57,6 +57,11 @@ test "the header gives the timescale, and says which signals there are" {
     and not reader.is_declared("top.alu.gain")
 }
 
+test "a header may have a simulator's own keywords" {
+  expect changes_in("$attrbegin misc 02 STD_LOGIC 1030 $end " + header + "1!", ["top.clk"])
+    == ["0: top.clk=1"]
+}
+
 test "a trace starts at time 0, and may give a time twice" {
   expect changes_in(header + "0! #4 1! #4 0! 1!", ["top.clk"])
     == ["0: top.clk=0", "4: top.clk=1", "4: top.clk=0", "4: top.clk=1"]
@@ -81,6 +86,9 @@ test "a malformed change is refused with its line" {
     ("\nb12 #", "this isn't a value or a time"),
     ("\noops", "this isn't a value or a time"),
     ("\n1", "a value has no code"),
+    ("\n1q", "no $var has this value's code"),
+    ("\n$dumpal", "this isn't a VCD keyword"),
+    ("\n\0", "there's a control character"),
     ("\nb #", "a value has no bits"),
     ("\nb1", "the trace is cut short"),
     ("\n$comment", "the trace is cut short"),
@@ -95,6 +103,7 @@ test "a malformed header is refused" {
   (trace, reason) = each(
     ("", "the trace ends before $enddefinitions"),
     ("time,clk\n0,1", "this isn't a VCD declaration"),
+    ("$var wire 1 ! a $upscope $end", "a declaration has no $end"),
     ("$upscope $end", "no scope is open"),
     ("$timescale 1 / s $end", "the $timescale isn't a time"),
     ("$var wire ! clk $end $end", "a $var needs a kind, a width, a code and a name"),
