@@ -116,6 +116,15 @@ test "a malformed header is refused" {
   expect changes_in(trace, ["a"]) fails e and e.reason == reason
 }
 
+test "a sampled signal's code is kept, so it can't be huge" {
+  code = "c".repeat(1_000)
+  expect changes_in("$var wire 1 {code} a $end $enddefinitions $end 1{code}", ["a"]) == ["0: a=1"]
+
+  trace = "$var wire 1 {code}c a $end $enddefinitions $end 1{code}c"
+  expect changes_in(trace, []) == []
+  expect changes_in(trace, ["a"]) fails e and e.reason == "a sampled signal's code is too long"
+}
+
 test "damage is refused or read, and never panics" (at: u16, damage: List<u8>) {
   trace = header + "#0 0! b101 # #5 1!"
   cut = Int(at) % trace.size
