@@ -9,6 +9,7 @@ pub data Malformed { line: Int, reason: Literal }
 const max_word_bytes = 1 << 20
 const max_path_bytes = 1 << 16
 const max_declaration_words = 16
+const max_code_bytes = 1_000
 
 type Declaration = scope | upscope | variable | timescale | end_definitions
 
@@ -39,6 +40,16 @@ pub type Reader {
 
   claim every slot, declared in @codes {
     if declared is some(code) { @slots_by_code.get(code) is some(slots) and slots.has(slot) }
+  }
+
+  // No text that's kept from a trace can grow with it.
+  claim @partial_word.size <= max_word_bytes
+  claim @words.size <= max_declaration_words
+    and every word in @words { word.size <= max_word_bytes }
+  claim @path.size <= max_path_bytes
+  claim every code, _ in @slots_by_code { code.size <= max_code_bytes }
+  claim every declared in @codes {
+    if declared is some(code) { code.size <= max_code_bytes }
   }
 
 // Is given the time, the slot and the new value for each change of a wanted signal, in order.
@@ -94,6 +105,8 @@ fn Reader.end_word(edit self, rest: [u8], on_change: OnChange) {
 }
 
 fn Reader.read_word(edit self, word: [u8], on_change: OnChange) {
+  proved require word.size <= max_word_bytes
+
   match @expected {
     :command => if word[0] == '$' { @read_keyword(word) } else { @read_change(word, on_change) }
     :declaration_word(declaration) => @read_declaration_word(declaration, word)
@@ -133,6 +146,8 @@ fn Reader.read_keyword(edit self, word: [u8]) {
 }
 
 fn Reader.read_declaration_word(edit self, declaration: Declaration, word: [u8]) {
+  proved require word.size <= max_word_bytes
+
   // A variable's code can be any word, even $end.
   is_code = declaration is :variable and @words.size == 2
   if word != "$end" or is_code {
@@ -169,10 +184,10 @@ fn timescale_of(words: [List<u8>]) -> Text? {
 
 fn Reader.open_scope(edit self, words: [List<u8>]) {
   [_kind, name] = words else fail @malformed("a $scope needs a kind and a name")
+  if @path.size + name.size >= max_path_bytes { fail @malformed("a scope's path is over 64 KiB") }
   @scope_starts.push(@path.size)
   @path.extend(name)
   @path.push('.')
-  if @path.size > max_path_bytes { fail @malformed("a scope's path is over 64 KiB") }
 }
 
 fn Reader.declare(edit self, words: [List<u8>]) {
