@@ -44,4 +44,4 @@
 
 ### Limits
 - A definition has up to 64 KiB, 16 signals, 256 cross rules and 100,000 cross bins. A project has up to 500 groups in use, with 1,000,000 cross bins in all.
-- A trace may have 1 GiB, and its upload may take two hours. One try at evaluating it gets an hour of CPU time.
+- A trace may have 1 GiB, and its upload may take two hours. One try at evaluating it gets an hour of CPU time. A sampled signal's code may have 1,000 bytes.

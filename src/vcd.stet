@@ -207,6 +207,7 @@ fn Reader.declare(edit self, words: [List<u8>]) {
     return
   }
 
+  if code.size > max_code_bytes { fail @malformed("a sampled signal's code is too long") }
   @codes[slot] = code
   @slots_by_code.get_or_insert(code, []).push(slot)
 }
