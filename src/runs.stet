@@ -14,7 +14,12 @@ import ./verdict { IllegalSample }
 
 pub fn add_routes(edit router: http.Router<Text>) {
   router.query("GET /projects/:project/runs", list_runs)
-  router.query("GET /projects/:project/runs/:run", show_run)
+
+  // A report may give each name in a project's definitions twice, which comes to 64 MiB.
+  router.with(
+    http.Options { cpu: 2s, memory: 512 << 20 },
+    slow => slow.query("GET /projects/:project/runs/:run", show_run),
+  )
 }
 
 // A run is abandoned if the server itself kept failing to evaluate it.
