@@ -171,7 +171,7 @@ fn work_out_kinds(signals: [Signal], rules: [CrossRule], count: Size) -> List<Ki
   claim every number, kind in result { kind == kind_of(signals, rules, picks_of(signals, number)) }
 
   // Names are looked up once here, and not again for each cross bin.
-  masks = rules.map(rule => mask_of(rule, signals))
+  masks = signals.map(signal => masks_of(signal, rules))
   var kinds = List<Kind>()
   for number in 0..count {
     kinds.push(work_out_kind(signals, rules, masks, cross.picks(signals, number)))
@@ -180,46 +180,70 @@ fn work_out_kinds(signals: [Signal], rules: [CrossRule], count: Size) -> List<Ki
   kinds
 }
 
-// For each bin of each signal, whether a rule allows it.
-type Mask = List<List<Bool>>
+// For each rule, whether it allows one bin. So a cross bin is matched against many rules at a time.
+type Mask = List<Bool>
 
-spec fn is_mask_of(mask: Mask, rule: CrossRule, signals: [Signal]) -> Bool {
-  mask.size == signals.size and every at in 0..signals.size {
-    mask[at].size == signals[at].bins.size
-      and every pick in 0..mask[at].size { mask[at][pick] == allows(rule, signals[at], pick) }
+spec fn are_masks_of(masks: [Mask], signal: Signal, rules: [CrossRule]) -> Bool {
+  masks.size == signal.bins.size and every pick in 0..masks.size {
+    masks[pick].size == rules.size
+      and every at in 0..rules.size { masks[pick][at] == allows(rules[at], signal, pick) }
   }
 }
 
-fn mask_of(rule: CrossRule, signals: [Signal]) -> Mask {
-  claim is_mask_of(result, rule, signals)
+// Returns a mask for each of the signal's bins.
+fn masks_of(signal: Signal, rules: [CrossRule]) -> List<Mask> {
+  claim are_masks_of(result, signal, rules)
 
-  signals.map(signal => match rule.when.get(signal.name) {
-    some(names) => signal.bins.map(bin => names.has(bin.name))
-    none => List.filled(signal.bins.size, true)
-  })
+  listed: List<List<Text>?> = rules.map(rule => copy rule.when.get(signal.name))
+  signal.bins.map(bin => listed.map(names => names?.has(bin.name) else true))
 }
 
-fn work_out_kind(signals: [Signal], rules: [CrossRule], masks: [Mask], picks: [Int]) -> Kind {
+fn work_out_kind(signals: [Signal], rules: [CrossRule], masks: [List<Mask>], picks: [Int]) -> Kind {
   proved require cross.is_combination(signals, picks)
-  proved require masks.size == rules.size
-    and every at, mask in masks { is_mask_of(mask, rules[at], signals) }
+  proved require masks.size == signals.size
+    and every at, signal in signals { are_masks_of(masks[at], signal, rules) }
   claim result == kind_of(signals, rules, picks)
 
   var kind = Kind.counted
   for at, pick in picks { kind = stricter(kind, signals[at].bins[pick].kind) }
-  for at, mask in masks {
-    if has_all(mask, picks) { kind = stricter(kind, rules[at].kind) }
+  applies = rules_that_apply(signals, rules, masks, picks)
+  for at, rule in rules {
+    if applies[at] { kind = stricter(kind, rule.kind) }
   }
 
   kind
 }
 
-fn has_all(mask: Mask, picks: [Int]) -> Bool {
+fn rules_that_apply(
+  signals: [Signal],
+  rules: [CrossRule],
+  masks: [List<Mask>],
+  picks: [Int],
+) -> Mask {
+  proved require cross.is_combination(signals, picks)
+  proved require masks.size == signals.size
+    and every at, signal in signals { are_masks_of(masks[at], signal, rules) }
+  claim result.size == rules.size
+    and every at, rule in rules { result[at] == selects(rule, signals, picks) }
+
+  var applies = List.filled(rules.size, true)
   for at, pick in picks {
-    if not mask[at][pick] { return false }
+    invariant applies.size == rules.size
+    invariant every each in 0..rules.size {
+      applies[each] == every done in 0..at { allows(rules[each], signals[done], picks[done]) }
+    }
+
+    narrow(edit applies, masks[at][pick])
   }
 
-  true
+  applies
+}
+
+fn narrow(edit applies: [Bool], mask: [Bool]) {
+  require mask.size == applies.size
+  claim every at in 0..mask.size { applies[at] == ((old applies)[at] and mask[at]) }
+
+  for at, is_allowed in mask { applies[at] = applies[at] and is_allowed }
 }
 
 table stricter(one: Kind, other: Kind) -> Kind {
