@@ -45,6 +45,24 @@ test "whatever fails, a run that's sent until it's received is counted once" {
   })
 }
 
+// A long search of the test above found these faults. The power fails, and then every connection is
+// reset while the server looks for its admin.
+const reset_at_restart: Str = "random_fault(step, 1), random_fault(step, 7), random_fault(step, 8), order(4033440000), dice(1008360)"
+
+test "the server comes back, though it loses its connection to the database as it starts" {
+  with_server(() => {
+    bench = new_bench(logged_in("admin"))
+    traces = [trace_of([(0, 1)]), trace_of([(1, 1)]), trace_of([(0, 200), (3, 1)])]
+    simulate(replay: reset_at_restart, () => {
+      _ = tasks.map_index(3, n => bench.upload("run {n}", traces[n]))
+      wait(2s)
+    })
+
+    for n, trace in traces { _ = bench.run("run {n}", trace) }
+    expect stored_totals() == ["2027-02-28 2 [0,1,0,0,1,0,0,0,0,0,0,0]"]
+  })
+}
+
 test "a run that's evaluated late is added to its own night and to each later one" {
   with_server(() => {
     bench = new_bench(logged_in("admin"))
