@@ -1,6 +1,7 @@
 // A coverage service for chip verification. Runners upload signal traces, and the service counts
 // which bins and cross bins they hit. Any number of copies can share the database.
 
+import backoff
 import cores
 import settings
 import system
@@ -62,7 +63,13 @@ fn main() {
   var opened = db.open_from_settings(db.all_read_committed())
   opened.migrate<database.Migrations>()
   with Db = opened {
-    members.add_admin_from_env("ADMIN_NAME", "ADMIN_PASSWORD", database.accounts)
+    // It's safe to repeat, since a name is used only once.
+    backoff.retry(
+      () => members.add_admin_from_env("ADMIN_NAME", "ADMIN_PASSWORD", database.accounts),
+      should_retry: e => e.status == 503,
+      max_attempts: 10,
+      max_delay: 10s,
+    )
   }
 
   cores.each(config.core_count(port), _ => {
