@@ -5,7 +5,12 @@
 - **What if a sample is both ignored and illegal?** Illegal wins, since a run that wrongly passes is worse than one that wrongly fails. So an illegal combination fails the run even while another of the group's signals is in an ignored bin.
 - **Is a combination illegal while another of the group's signals is in no bin?** No. That sample matches no cross bin, so only a signal's own illegal bin can fail it. To watch two signals whatever a third does, give them a group of their own.
 - **Should a trace that lacks a group's signal be refused?** It isn't, since testbenches dump different signals. A missing signal is in no bin, a missing clock gives no samples, and the run's report lists both under `missing_signals`. So a misspelled name shows there and as empty bins, and fails no run.
+- **Should a trace that stops early be accepted?** It is, if it stops between two changes, since VCD has no end mark. So a simulation that crashed adds what it had dumped. To refuse those, runners would have to say that theirs finished.
+- **Are VHDL's weak levels, `L` and `H`, 0 and 1?** No, they're unknown. So a pulled-up signal is in no bin, not even an illegal one, and such a clock has no edges. VHDL's own `rising_edge` takes them for 0 and 1.
 - **What are "tonight's totals"?** The running totals at the end of tonight. A comparison of the two nights' own runs is offered too.
+- **Should an abandoned run be tried again?** It isn't, and its trace is deleted. Sending it again gets 202 and changes nothing, so it has to go under a new name. Keeping the trace would let it be queued again.
+- **How much may a project store?** There's no quota on traces or runs, so one runner's key can fill the database that all projects share. The spec gives no figure to set one by.
+- **Who looks after a project whose members are all disabled?** Nobody can reach it, since the admin sees only their own. The admin could be allowed to add a member to any project.
 - **May one project learn how busy the others are?** It can. Groups and runs are numbered across the whole service, so a gap in a project's ids tells how many the others added in between. It doesn't tell which project, or anything in them. Numbering each project's own would hide that, but change the tables' keys.
 
 ## Rules that must always hold
@@ -40,7 +45,7 @@
 
 ### People and keys
 - A project's members all have the same rights, and its last member can't leave. Any engineer can start a project. The admin sees only the projects that they're in.
-- A key can't read anything, even its own run's result. It ends when its maker leaves the project, changes their password or is disabled.
+- A key can't read anything, even its own run's result. It ends when its maker leaves the project, changes their password or is disabled, and an upload that's under way then makes no run.
 
 ### Limits
 - A definition has up to 64 KiB, 16 signals, 256 cross rules and 100,000 cross bins. A project has up to 500 groups in use, with 1,000,000 cross bins in all.
