@@ -201,6 +201,13 @@ pub fn keeps_adding_up(
     adds_up(earlier + result, runs, group, night, figure)
   }
 
+  // That sum is over the new run and all the earlier ones.
+  claim if succeeds {
+    not (old runs).has(id) and every other: Int {
+      runs.get(other) == if other == id { some(run) } else { (old runs).get(other) }
+    }
+  }
+
   maps.insert(edit runs, id, run)
   counts = contribution(run.verdict).get(group) else return copy later
   with_run(earlier.last()?.total, later, run.night, counts)
