@@ -227,14 +227,7 @@ fn rules_that_apply(
     and every at, rule in rules { result[at] == selects(rule, signals, picks) }
 
   var applies = List.filled(rules.size, true)
-  for at, pick in picks {
-    invariant applies.size == rules.size
-    invariant every each in 0..rules.size {
-      applies[each] == every done in 0..at { allows(rules[each], signals[done], picks[done]) }
-    }
-
-    narrow(edit applies, masks[at][pick])
-  }
+  for at, pick in picks { narrow(edit applies, masks[at][pick]) }
 
   applies
 }
