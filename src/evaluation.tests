@@ -66,6 +66,31 @@ test "damage that hides an illegal sample doesn't get its run accepted" {
   expect evaluate([alu], trace).verdict is :unreadable
 }
 
+// ## The files in example/
+
+pub const example_group: Str = embed "../example/alu.json"
+pub const example_trace: Str = embed "../example/alu.vcd"
+
+pub fn with_example_header(changes: Str) -> Text { example_trace.cut_text("#0").0 + changes }
+
+test "a clock rises from L to H, but not between 1 and H" {
+  trace = with_example_header(`#0 L! bLh " bHl1 # #5 H! #10 1! #15 H!`)
+  expect evaluate([example_group], trace).verdict == :accepted([
+    Counts {
+      samples: 1,
+      bins: [[0, 1, 0, 0], [0, 1, 0]],
+      cross_bins: [0, 0, 0, 0, 1, 0, 0, 0, 0, 0, 0, 0],
+    },
+  ])
+}
+
+test "W is unknown, in a value and in a clock" {
+  trace = with_example_header(`#0 0! bHW " b1 # #5 1! #10 W! #15 H!`)
+  expect evaluate([example_group], trace).verdict == :accepted([
+    Counts { samples: 1, bins: [[0, 0, 0, 0], [0, 1, 0]], cross_bins: List.filled(12, 0) },
+  ])
+}
+
 // ## A model
 // It's written from the spec and from alu's definition, and calls none of the code.
 

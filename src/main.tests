@@ -61,9 +61,9 @@ pub fn new_runner(engineer: TestClient, project: Str) -> TestClient {
 // A project that has the group alu, with an engineer and a runner. The texts are paths.
 pub data Bench { engineer: TestClient, runner: TestClient, project: Text, group: Text }
 
-pub fn new_bench(engineer: TestClient) -> Bench {
+pub fn new_bench(engineer: TestClient, definition: Str = alu) -> Bench {
   project = new_project(engineer, "project of {engineer.name}")
-  group = new_group(engineer, project, alu)
+  group = new_group(engineer, project, definition)
   Bench { engineer, runner: new_runner(engineer, project), project, group }
 }
 

@@ -1,7 +1,7 @@
 import server/scenarios { becomes_true }
 import server/test_db
 import ./cover { alu }
-import ./evaluation { trace_of }
+import ./evaluation { example_group, trace_of, with_example_header }
 import ./main { Bench, logged_in, new_bench, new_group, with_server }
 
 with scenarios
@@ -23,6 +23,19 @@ test "a run that hits an illegal bin fails, and its report names the sample" {
       == `[{"group":"alu","time":15,"values":[`
         + `{"signal":"top.op","value":1,"bin":"div","kind":"counted"},`
         + `{"signal":"top.b","value":0,"bin":"zero","kind":"counted"}],"rules":["div_by_zero"]}]`
+  })
+}
+
+test "a signal that's pulled up into an illegal bin fails the run, which adds nothing" {
+  with_server(() => {
+    bench = new_bench(logged_in("admin"), example_group)
+    run = bench.run("a", with_example_header(`#0 0! bHH " b1 # #5 1!`))
+    expect run.text_at("status") == "failed"
+    expect run.json_at("report.illegal_samples")
+      == `[{"group":"alu","time":5,"values":[`
+        + `{"signal":"top.op","value":3,"bin":"reserved","kind":"illegal"},`
+        + `{"signal":"top.b","value":1,"bin":"small","kind":"counted"}],"rules":[]}]`
+    expect test_db.rows("select runs from total").is_empty()
   })
 }
 
