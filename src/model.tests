@@ -91,14 +91,31 @@ fn draw_group(edit rng: Rng, name: Str) -> Definition {
 // What the wires hold at the end of one time. One that's unknown is left out.
 data Instant { time: u64, values: Map<Text, u64> }
 
+// Returns a number's bits, each of which may be driven or only pulled.
+fn draw_bits(edit rng: Rng, number: u64, width: Size) -> Text {
+  var bits = ""
+  for bit in number.to_radix(2, width).bytes {
+    bits.add(
+      pick<Text>(edit rng, if bit == '0' { ["0", "0", "L", "l"] } else { ["1", "1", "H", "h"] })
+    )
+  }
+
+  bits
+}
+
+const unknown_values: List<Text> = ["x", "Z", "U", "w", "-", "b1x ", "bHW ", "r1 "]
+
 // Returns a value, and the way that it's written in front of a code.
 fn draw_value(edit rng: Rng, is_one_bit: Bool) -> (Value, Text) {
   number = levels[rng.below(if is_one_bit or rng.chance(0.3) { 2 } else { levels.size })]
   match rng.below(16) {
-    0 => (none, pick<Text>(edit rng, ["x", "Z", "b1x ", "r1 "]))
-    1 if not is_one_bit => (none, "b1{number.to_radix(2, 64)} ")
-    2..=9 if number <= 1 => (some(number), "{number}")
-    else => (some(number), "b{number.to_radix(2, pick(edit rng, [1, 64, 70]))} ")
+    0 => (none, pick(edit rng, unknown_values))
+    1 if not is_one_bit => (none, "b{draw_bits(edit rng, 1, 1)}{draw_bits(edit rng, number, 64)} ")
+    2..=9 if number <= 1 => (some(number), draw_bits(edit rng, number, 1))
+    else => {
+      width = pick(edit rng, [1, 64, 70])
+      (some(number), "b{draw_bits(edit rng, number, width)} ")
+    }
   }
 }
 
@@ -232,4 +249,17 @@ test "drawn groups and traces agree with a plain model" (seed: u64) {
       accepted => expect outcome.verdict == accepted
     }
   }
+}
+
+test "a trace has the same outcome with each L written as 0, and each H as 1" (seed: u64) {
+  var rng = random.new(seed)
+  groups = List.filled_by(3, at => json.encode(draw_group(edit rng, "group {at}")))
+  (trace, _) = draw_trace(edit rng)
+
+  // No code has one of these letters. A trace that's cut short often ends inside a value.
+  weak = trace[
+    header.size..if rng.chance(0.3) { rng.between(header.size, trace.size) } else { trace.size }
+  ]
+  strong = weak.replace("L", "0").replace("l", "0").replace("H", "1").replace("h", "1")
+  expect evaluate(groups, header + weak) == evaluate(groups, header + strong)
 }

@@ -243,15 +243,22 @@ fn Reader.read_change(edit self, word: [u8], on_change: OnChange) {
 // Beside Verilog's x and z, these are what a VHDL simulator writes for a std_logic.
 const unknown_bits = ascii_set("xXzZuUwWlLhH-")
 
+// The nine levels of VHDL's std_logic, which include Verilog's four.
+spec fn is_low(bit: u8) -> Bool { bit is '0' | 'L' | 'l' }
+
+spec fn is_high(bit: u8) -> Bool { bit is '1' | 'H' | 'h' }
+
+spec fn is_unknown(bit: u8) -> Bool { bit is 'U' | 'u' | 'W' | 'w' | 'X' | 'x' | 'Z' | 'z' | '-' }
+
 spec fn are_known(bits: [u8]) -> Bool {
-  every bit in bits { bit == '0' or bit == '1' }
+  every bit in bits { is_low(bit) or is_high(bit) }
 }
 
 spec fn number_in(bits: [u8]) -> Int {
   claim result >= 0
 
   last = bits.last() else return 0
-  2 * number_in(bits[..bits.size - 1]) + if last == '1' { 1 } else { 0 }
+  2 * number_in(bits[..bits.size - 1]) + if is_high(last) { 1 } else { 0 }
 }
 
 // Any number of zeros may come first, and a number that's too large never wraps into a bin.
@@ -266,7 +273,7 @@ spec fn is_value_of(value: Value, bits: [u8]) -> Bool {
 fn Reader.value_of(self, bits: [u8]) -> Value {
   claim if succeeds { is_value_of(result, bits) }
   claim fails
-    == (bits.is_empty() or any bit in bits { not (bit is '0' | '1' or unknown_bits.has(bit)) })
+    == (bits.is_empty() or any bit in bits { not (is_low(bit) or is_high(bit) or is_unknown(bit)) })
 
   if bits.is_empty() { fail @malformed("a value has no bits") }
 

@@ -79,6 +79,11 @@ test "a value is a number only if its bits are known and it fits in 64" {
   expect changes_in(header + "b{bits} #", ["top.alu.data"]) == ["0: top.alu.data={value}"]
 }
 
+test "an L or an H is a level only in a value's bits" {
+  trace = "$var wire 1 H a $end $var wire 1 1 b $end $enddefinitions $end LH bH H sH 1 H1"
+  expect changes_in(trace, ["a", "b"]) == ["0: a=0", "0: a=1", "0: b=x", "0: b=1"]
+}
+
 test "a malformed change is refused with its line" {
   (body, reason) = each(
     ("#5\n#4", "time goes backward"),
