@@ -6,7 +6,6 @@
 - **Is a combination illegal while another of the group's signals is in no bin?** No. That sample matches no cross bin, so only a signal's own illegal bin can fail it. To watch two signals whatever a third does, give them a group of their own.
 - **Should a trace that lacks a group's signal be refused?** It isn't, since testbenches dump different signals. A missing signal is in no bin, a missing clock gives no samples, and the run's report lists both under `missing_signals`. So a misspelled name shows there and as empty bins, and fails no run.
 - **Should a trace that stops early be accepted?** It is, if it stops between two changes, since VCD has no end mark. So a simulation that crashed adds what it had dumped. To refuse those, runners would have to say that theirs finished.
-- **Are VHDL's weak levels, `L` and `H`, 0 and 1?** No, they're unknown. So a pulled-up signal is in no bin, not even an illegal one, and such a clock has no edges. VHDL's own `rising_edge` takes them for 0 and 1.
 - **What are "tonight's totals"?** The running totals at the end of tonight. A comparison of the two nights' own runs is offered too.
 - **Should an abandoned run be tried again?** It isn't, and its trace is deleted. Sending it again gets 202 and changes nothing, so it has to go under a new name. Keeping the trace would let it be queued again.
 - **How much may a project store?** There's no quota on traces or runs, so one runner's key can fill the database that all projects share. The spec gives no figure to set one by.
@@ -20,10 +19,12 @@
 4. Ignored and illegal bins, and cross bins that contain one, never count toward the hit or total figures of coverage.
 5. A project's totals are the sum of its accepted runs' counts. No run is lost or counted twice, whatever crashes or is sent again, and a failed run adds nothing.
 6. A runner's key can upload to its own project and do nothing else. Nobody outside a project sees or changes it.
+7. A trace gives the same status, report and counts as it would with each `L` in its values written as 0, and each `H` as 1.
 
 ## Other rules
 ### Sampling
-- A rising edge is a clock going from 0 to 1 between one time and the next, and a falling edge is the reverse. A change from or to x or z is no edge, and nor is a glitch within one time.
+- VHDL's `L` is 0 and its `H` is 1, for clocks and for each bit of a value. `U`, `W`, `X`, `Z` and `-` are unknown. A letter may be in either case.
+- A rising edge is a clock going from 0 to 1 between one time and the next, and a falling edge is the reverse. A change from or to an unknown level is no edge. Nor is one between `1` and `H` or between `0` and `L`, or a glitch within one time.
 - A sample has the values from just before its edge, so it doesn't see a change at the same time.
 - A signal's name is its scopes and its own name, joined by dots, without a bit range such as `[7:0]`. A vector that's dumped a bit at a time isn't put back together: `data[3]` is a signal of its own.
 - Values are unsigned. One with an unknown bit, one of 2^64 or more, a real and a string are in no bin, and a report shows them as null.

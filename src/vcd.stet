@@ -240,8 +240,9 @@ fn Reader.read_change(edit self, word: [u8], on_change: OnChange) {
   }
 }
 
-// Beside Verilog's x and z, these are what a VHDL simulator writes for a std_logic.
-const unknown_bits = ascii_set("xXzZuUwWlLhH-")
+const known_bits = ascii_set("0lL1hH")
+const high_bits = ascii_set("1hH")
+const unknown_bits = ascii_set("xXzZuUwW-")
 
 // The nine levels of VHDL's std_logic, which include Verilog's four.
 spec fn is_low(bit: u8) -> Bool { bit is '0' | 'L' | 'l' }
@@ -281,9 +282,9 @@ fn Reader.value_of(self, bits: [u8]) -> Value {
   for at, bit in bits {
     invariant is_value_of(if is_number { number } else { none }, bits[..at])
 
-    if bit == '0' or bit == '1' {
+    if known_bits.has(bit) {
       if number >> 63 != 0 { is_number = false }
-      number = (number <<% 1) | u64(bit - '0')
+      number = (number <<% 1) | if high_bits.has(bit) { 1 } else { 0 }
     } else if unknown_bits.has(bit) {
       is_number = false
     } else {
