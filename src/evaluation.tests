@@ -91,6 +91,30 @@ test "W is unknown, in a value and in a clock" {
   ])
 }
 
+test "a scope with no name adds nothing to its signals' names" {
+  trace = each(
+    "$scope module $end " + example_trace.replace("$upscope $end", "$upscope $end $upscope $end"),
+    example_trace.replace("$var wire 8", "$scope module $end $upscope $end $var wire 8"),
+  )
+
+  outcome = evaluate([example_group], trace)
+  expect outcome.groups == [GroupSummary { name: "alu", samples: 2, missing_signals: [] }]
+  expect outcome.verdict == :accepted([
+    Counts {
+      samples: 2,
+      bins: [[1, 1, 0, 0], [0, 1, 1]],
+      cross_bins: [0, 1, 0, 0, 0, 1, 0, 0, 0, 0, 0, 0],
+    },
+  ])
+}
+
+test "only a module may have no name" {
+  scope = each("$scope top $end", "$scope begin $end", "$scope $end")
+  outcome = evaluate([example_group], example_trace.replace("$scope module top $end", scope))
+  expect outcome.verdict is :unreadable
+    and outcome.malformed == Malformed { line: 2, reason: "a $scope needs a kind and a name" }
+}
+
 // ## A model
 // It's written from the spec and from alu's definition, and calls none of the code.
 
