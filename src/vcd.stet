@@ -42,11 +42,12 @@ pub type Reader {
     if declared is some(code) { @slots_by_code.get(code) is some(slots) and slots.has(slot) }
   }
 
-  // No text that's kept from a trace can grow with it.
+  // Nothing that's kept from a trace can grow with it.
   claim @partial_word.size <= max_word_bytes
   claim @words.size <= max_declaration_words
     and every word in @words { word.size <= max_word_bytes }
   claim @path.size <= max_path_bytes
+  claim @scope_starts.size <= @path.size and every at, start in @scope_starts { at <= start }
   claim every code, _ in @slots_by_code { code.size <= max_code_bytes }
   claim every declared in @codes {
     if declared is some(code) { code.size <= max_code_bytes }

@@ -136,6 +136,42 @@ test "damage is refused or read, and never panics" (at: u16, damage: List<u8>) {
   _ = changes_in(concat([trace.bytes[..cut], damage, trace.bytes[cut..]]), ["top.clk"]) catch _ {}
 }
 
+// ## Scopes
+
+test "a signal's name has the names of the scopes that are open, however they nest" (seed: u64) {
+  var rng = random.new(seed), trace = "", open = List<Text>(), names = List<Text>()
+  for _ in 0..rng.between(1, 40) {
+    if not open.is_empty() and rng.chance(0.4) {
+      _ = open.pop()
+      trace.add("$upscope $end ")
+    } else {
+      name = pick<Text>(edit rng, ["", "", "a", "module"])
+      open.push(name)
+      trace.add("$scope module {name} $end ")
+    }
+
+    signal = "s{names.size}"
+    trace.add("$var wire 1 ! {signal} $end ")
+    names.push((open.filter(name => name != "") + [signal]).join("."))
+  }
+
+  // Each $upscope closes one scope, so there's room for just as many as are open.
+  trace.add("$upscope $end ".repeat(open.size))
+  expect changes_in(trace + "$enddefinitions $end 1!", names, rng.between(1, 50))
+    == names.map(name => "0: {name}=1")
+  expect changes_in(trace + "$upscope $end", names) fails e and e.reason == "no scope is open"
+}
+
+test "scopes with no name nest to any depth, even where a path has no more room" {
+  (top, depth) = ("t".repeat(max_path_bytes - 1), 100_000)
+  trace = "$scope module {top} $end "
+    + "$scope module $end ".repeat(depth)
+    + "$var wire 1 ! a $end "
+    + "$upscope $end ".repeat(depth)
+    + "$var wire 1 ! b $end $enddefinitions $end 1!"
+  expect changes_in(trace, ["{top}.a", "{top}.b"]).size == 2
+}
+
 // ## Nothing but a comment is passed over
 
 const watched: List<Text> = [
