@@ -27,6 +27,7 @@
 - A rising edge is a clock going from 0 to 1 between one time and the next, and a falling edge is the reverse. A change from or to an unknown level is no edge. Nor is one between `1` and `H` or between `0` and `L`, or a glitch within one time.
 - A sample has the values from just before its edge, so it doesn't see a change at the same time.
 - A signal's name is its scopes and its own name, joined by dots, without a bit range such as `[7:0]`. A vector that's dumped a bit at a time isn't put back together: `data[3]` is a signal of its own.
+- `$scope module $end` opens a scope that adds nothing to its signals' names, at any depth, and its `$upscope` closes it alone. Any other `$scope` with fewer than two words is malformed.
 - Values are unsigned. One with an unknown bit, one of 2^64 or more, a real and a string are in no bin, and a report shows them as null.
 
 ### Groups

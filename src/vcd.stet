@@ -16,6 +16,10 @@ type Declaration = scope | upscope | variable | timescale | end_definitions
 // What the next word is.
 type Expected = command | declaration_word(Declaration) | skipped_word | code_for(Value)
 
+// An open scope whose name begins at `start` in the path. Scopes with no name can nest to any
+// depth, so they're only counted.
+data NamedScope { start: Size, nameless_around: Size }
+
 // Each wanted signal has a slot, which is its position in the list of names.
 pub type Reader {
   slots_by_name: Map<List<u8>, Size>,
@@ -29,7 +33,8 @@ pub type Reader {
   expected: Expected = :command,
   words: List<List<u8>> = [],  // of the declaration that's being read
   path: List<u8> = [],         // of the open scopes, as in "top.alu."
-  scope_starts: List<Size> = [],
+  scopes: List<NamedScope> = [],
+  nameless_scopes: Size = 0,  // that are open inside the last named one
   is_in_header: Bool = true,
   time: u64 = 0,
 }
@@ -47,7 +52,7 @@ pub type Reader {
   claim @words.size <= max_declaration_words
     and every word in @words { word.size <= max_word_bytes }
   claim @path.size <= max_path_bytes
-  claim @scope_starts.size <= @path.size and every at, start in @scope_starts { at <= start }
+  claim @scopes.size <= @path.size and every at, scope in @scopes { at <= scope.start }
   claim every code, _ in @slots_by_code { code.size <= max_code_bytes }
   claim every declared in @codes {
     if declared is some(code) { code.size <= max_code_bytes }
@@ -164,7 +169,7 @@ fn Reader.read_declaration_word(edit self, declaration: Declaration, word: [u8])
   words = replace(edit @words, [])
   match declaration {
     :scope => @open_scope(words)
-    :upscope => @path.truncate(@scope_starts.pop() else fail @malformed("no scope is open"))
+    :upscope => @close_scope()
     :variable => @declare(words)
     :timescale =>
       @timescale = timescale_of(words) else fail @malformed("the $timescale isn't a time")
@@ -184,11 +189,28 @@ fn timescale_of(words: [List<u8>]) -> Text? {
 }
 
 fn Reader.open_scope(edit self, words: [List<u8>]) {
+  if words is [kind] and kind == "module" {
+    @nameless_scopes += 1
+    return
+  }
+
   [_kind, name] = words else fail @malformed("a $scope needs a kind and a name")
   if @path.size + name.size >= max_path_bytes { fail @malformed("a scope's path is over 64 KiB") }
-  @scope_starts.push(@path.size)
+  @scopes.push(NamedScope { start: @path.size, nameless_around: @nameless_scopes })
+  @nameless_scopes = 0
   @path.extend(name)
   @path.push('.')
+}
+
+fn Reader.close_scope(edit self) {
+  if @nameless_scopes > 0 {
+    @nameless_scopes -= 1
+    return
+  }
+
+  scope = @scopes.pop() else fail @malformed("no scope is open")
+  @path.truncate(scope.start)
+  @nameless_scopes = scope.nameless_around
 }
 
 fn Reader.declare(edit self, words: [List<u8>]) {
