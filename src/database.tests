@@ -80,6 +80,33 @@ test "the database refuses a commit that would part a total from its runs' count
   })
 }
 
+test "a judged run never changes, and an abandoned one can only be queued again, with its trace" {
+  with_server(() => {
+    _ = new_bench(logged_in("admin"))
+    statuses: List<Text> = ["queued", "accepted", "failed", "unreadable", "abandoned"]
+    for was in statuses {
+      for becomes in statuses {
+        for trace in ["same", "another"] {
+          name = "{was} {becomes} {trace}"
+          change_database("""
+            insert into run (project_id, name, trace_sha256, night, status, report)
+            select id, {name}, 'same', current_date, {was}, {`{"groups":[]}`} from project
+            """)
+
+          change: Sql = """
+            update run set status = {becomes}, trace_sha256 = {trace}, night = night + 1 where name = {name}
+            """
+          if was == "queued" or name == "abandoned queued same" {
+            change_database(change)
+          } else {
+            expect change_database(change) fails e and e.status == 500 and "{e}".contains("judged")
+          }
+        }
+      }
+    }
+  })
+}
+
 test "a run is added to totals that were saved before those rules" {
   with_server(() => {
     bench = bench_with_two_nights()

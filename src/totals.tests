@@ -4,6 +4,7 @@ import server/test_db
 import ./cover { alu }
 import ./evaluation { trace_of }
 import ./main { Bench, change_database, logged_in, new_group, new_bench, skip_days, with_server }
+import ./worker { abandoned_run }
 
 with scenarios
 
@@ -98,6 +99,26 @@ test "a run that can never be saved is abandoned, and adds nothing" {
   })
 }
 
+test "whatever fails, an abandoned run that's received again is counted once" {
+  set_time_limit(10m)
+  with_server(() => {
+    (bench, trace) = (new_bench(logged_in("admin")), trace_of([(0, 1)]))
+    run = abandoned_run(bench, "a", trace)
+    replies = simulate(() => {
+      sent = tasks.map_index(2, _ => bench.upload("a", trace))
+      wait(2s)
+      sent
+    })
+
+    if not replies.any(reply => reply.end is :status(202)) {
+      expect bench.upload("a", trace).status() == 202
+    }
+
+    expect bench.outcome_of(run).text_at("status") == "accepted"
+    expect stored_totals() == ["2027-03-01 1 [0,1,0,0,0,0,0,0,0,0,0,0]"]
+  })
+}
+
 test "each group gets its own counts, and only from runs that were uploaded while it was in use" {
   with_server(() => {
     bench = new_bench(logged_in("admin"))
@@ -139,11 +160,19 @@ type Night = Int where 0 <= it <= 3
 type Trace = adds | divides | has_no_samples | is_illegal | is_damaged
 
 // An upload isn't waited for, so a later action may come before its run is evaluated.
-type Action = upload(Night, Trace) | upload_three(Night, Trace) | send_again | add_group | crash
+type Action =
+  | upload(Night, Trace)
+  | upload_three(Night, Trace)
+  | abandon(Night, Trace)
+  | abandon_again(Night)
+  | send_again(Night)  // the last run, and each that's abandoned
+  | add_group
+  | crash
+
 type Actions = List<Action> where it.size <= 12
 
 // It was sampled for the first `group_count` groups.
-data SentRun { night: Int, trace: Trace, group_count: Int }
+data SentRun { night: Int, trace: Trace, group_count: Int, is_abandoned: Bool = false }
 
 fn samples_in(trace: Trace) -> List<(Int, Int)> {
   match trace {
@@ -154,15 +183,40 @@ fn samples_in(trace: Trace) -> List<(Int, Int)> {
   }
 }
 
-fn Bench.send(self, number: Int, trace: Trace) {
-  text = trace_of(samples_in(trace)) + if trace is :is_damaged { "oops" } else { "" }
-  expect @upload("run {number}", text).status() == 202
+fn text_of(trace: Trace) -> Text {
+  trace_of(samples_in(trace)) + if trace is :is_damaged { "oops" } else { "" }
 }
 
-// The clock stays on 03-01 at about 09:00. Moving the start of the night by whole days lets a run
+fn SentRun.status(self) -> Text {
+  match @trace {
+    _ if @is_abandoned => "abandoned"
+    :is_illegal => "failed"
+    :is_damaged => "unreadable"
+    else => "accepted"
+  }
+}
+
+fn Bench.send(self, number: Int, trace: Trace) {
+  expect @upload("run {number}", text_of(trace)).status() == 202
+}
+
+fn Bench.wait_for_runs(self) {
+  queued = "{@project}/runs?status=queued"
+  expect becomes_true(15m, () => @engineer.get(queued).int_at("items.size") == 0)
+}
+
+fn Bench.abandon(self, number: Int, trace: Trace) {
+  @wait_for_runs()  // or they'd be abandoned with it
+  _ = abandoned_run(self, "run {number}", text_of(trace))
+}
+
+// Moves the start of the night by days, so that it's now the middle of this one. That lets a run
 // arrive for any night from 02-20, as one does that's evaluated late.
 pub fn set_night(night: Int) {
-  change_database("update project set night_starts_at_hour = {(9 - night) * 24 - 12}")
+  change_database("""
+    update project set night_starts_at_hour
+      = extract(epoch from (now() at time zone 'UTC') - {date_of(night)}::date) / 3600 - 12
+    """)
 }
 
 pub fn date_of(night: Int) -> Text { "2027-02-{20 + night}" }
@@ -198,7 +252,29 @@ fn check_totals_after(actions: [Action]) {
           _ = tasks.map_index(count, n => bench.send(sent.size + n, trace))
           sent.grow_by(count, SentRun { night, trace, group_count: groups.size })
         }
-        :send_again => if sent.last() is some(run) { bench.send(sent.size - 1, run.trace) }
+        :abandon(night, trace) => {
+          set_night(night)
+          bench.abandon(sent.size, trace)
+          sent.push(SentRun { night, trace, group_count: groups.size, is_abandoned: true })
+        }
+        :abandon_again(night) => if sent.find_where(run => run.is_abandoned) is some(number) {
+          set_night(night)
+          bench.abandon(number, sent[number].trace)
+          sent[number].night = night
+        }
+        :send_again(night) => {
+          set_night(night)
+          for number in 0..sent.size {
+            (trace, is_abandoned) = (sent[number].trace, sent[number].is_abandoned)
+            if is_abandoned or number == sent.size - 1 {
+              _ = tasks.map_index(2, _ => bench.send(number, trace))
+            }
+
+            if is_abandoned {
+              sent[number] = SentRun { night, trace, group_count: groups.size }
+            }
+          }
+        }
         :add_group => groups.push(
           new_group(bench.engineer, bench.project, alu.replace("alu", "alu {groups.size}"))
         )
@@ -209,12 +285,15 @@ fn check_totals_after(actions: [Action]) {
       }
     }
 
-    queued = "{bench.project}/runs?status=queued"
-    expect becomes_true(15m, () => bench.engineer.get(queued).int_at("items.size") == 0)
+    bench.wait_for_runs()
+    for number, run in sent {
+      shown = bench.engineer.get("{bench.project}/runs?name=run+{number}")
+      expect shown.text_at("items.0.status") == run.status()
+        and shown.text_at("items.0.night") == date_of(run.night)
+    }
 
     for at, group in groups {
-      accepted =
-        sent.filter(run => at < run.group_count and run.trace is not :is_illegal | :is_damaged)
+      accepted = sent.filter(run => at < run.group_count and run.status() == "accepted")
       for night in -1..=4 {
         expect shown_totals(bench.engineer, group, night)
           == expected_totals(accepted.filter(run => run.night <= night))
@@ -241,5 +320,19 @@ test "the totals are right for three runs on three nights, in every order" {
     :upload(each(0..3), :adds),
     :upload(each(0..3), :divides),
     :upload(each(0..3), :adds),
+  ])
+}
+
+test "the totals are right for a run that's abandoned twice, whichever night it ends in" {
+  set_time_limit(5m)
+  check_totals_after([
+    :abandon(1, :adds),
+    :abandon(1, :is_illegal),
+    :upload(1, :divides),
+    :add_group,
+    :abandon_again(3),
+    :send_again(each(0..3)),
+    :crash,
+    :send_again(3),
   ])
 }
