@@ -7,7 +7,6 @@
 - **Should a trace that lacks a group's signal be refused?** It isn't, since testbenches dump different signals. A missing signal is in no bin, a missing clock gives no samples, and the run's report lists both under `missing_signals`. So a misspelled name shows there and as empty bins, and fails no run.
 - **Should a trace that stops early be accepted?** It is, if it stops between two changes, since VCD has no end mark. So a simulation that crashed adds what it had dumped. To refuse those, runners would have to say that theirs finished.
 - **What are "tonight's totals"?** The running totals at the end of tonight. A comparison of the two nights' own runs is offered too.
-- **Should an abandoned run be tried again?** It isn't, and its trace is deleted. Sending it again gets 202 and changes nothing, so it has to go under a new name. Keeping the trace would let it be queued again.
 - **How much may a project store?** There's no quota on traces or runs, so one runner's key can fill the database that all projects share. The spec gives no figure to set one by.
 - **Who looks after a project whose members are all disabled?** Nobody can reach it, since the admin sees only their own. The admin could be allowed to add a member to any project.
 - **May one project learn how busy the others are?** It can. Groups and runs are numbered across the whole service, so a gap in a project's ids tells how many the others added in between. It doesn't tell which project, or anything in them. Numbering each project's own would hide that, but change the tables' keys.
@@ -20,6 +19,7 @@
 5. A project's totals are the sum of its accepted runs' counts. No run is lost or counted twice, whatever crashes or is sent again, and a failed run adds nothing.
 6. A runner's key can upload to its own project and do nothing else. Nobody outside a project sees or changes it.
 7. A trace gives the same status, report and counts as it would with each `L` in its values written as 0, and each `H` as 1.
+8. However often a run is abandoned and sent again, and whatever crashes, it's added to the totals once if it ends as accepted, and otherwise not at all.
 
 ## Other rules
 ### Sampling
@@ -38,12 +38,13 @@
 - A run is sampled for the groups that were in use when its upload ended.
 
 ### Runs
-- A run is `queued`, and then `accepted`, `failed`, `unreadable` (its trace is malformed) or `abandoned` (the server failed 20 times to evaluate it). That's final.
+- A run is `queued`, and then `accepted`, `failed`, `unreadable` (its trace is malformed) or `abandoned` (the server failed 20 times to evaluate it). All but `abandoned` are final.
+- Sending an abandoned run again queues it again, under the same id, with a fresh 20 tries. It's then like any run whose upload ended at that moment: it has that upload's time and night, and is sampled for the groups that are then in use. The reply is the usual 202 with the id alone. Runs are listed by id, so it keeps its place in the list.
 - A trace is malformed if it has a control character, a change to a code that no `$var` declares, or a keyword after its header that IEEE 1364 doesn't have. Declared codes are remembered in fixed memory, so with a million signals about one stray code in 80 goes unnoticed.
 - An illegal sample in any group fails the whole run, even if the trace is malformed further on: it's sampled as if it ended just before the damage. Times in a report are in units of its `timescale`.
 - A run's name is unique in its project, for good. Sending the same name and trace again gives the same run, and another trace under that name gets 409.
 - A run belongs to the night in which its upload ended. A night is 24 hours long, and goes by the UTC date on which it starts.
-- A trace is deleted once it's evaluated, or three hours after an upload that made no run began. Runs, their counts and the totals are never deleted.
+- A trace is deleted once it's evaluated or its run is abandoned, or three hours after an upload that made no run began. Runs, their counts and the totals are never deleted.
 
 ### People and keys
 - A project's members all have the same rights, and its last member can't leave. Any engineer can start a project. The admin sees only the projects that they're in.

@@ -113,8 +113,8 @@ pub Migrations is db.Schema {
       "exists (select 1 from run where run.id = new.run_id and run.status = 'accepted')",
     ),
 
-    // The rest keep each night's total equal to the sum of its runs' counts. Adding up every run
-    // again would slow as they pile up, so they check that each commit adds just its own run.
+    // The next steps keep each night's total equal to the sum of its runs' counts. Adding up every
+    // run again would slow as they pile up, so they check that each commit adds just its own run.
     // `position` is the order in which counts were added. A build that doesn't set `last_run` can't
     // accept a run.
     db.step(
@@ -138,7 +138,7 @@ pub Migrations is db.Schema {
         """,
     ),
 
-    // The last two are plain triggers. As db_rules they made all projects take turns to commit, and
+    // The next two are plain triggers. As db_rules they made all projects take turns to commit, and
     // a large project's runs took over twice as long. They rely on the project's lock instead.
     // 23R01 is the code that db_rules raise, so the log names the rule.
     db.step(
@@ -208,5 +208,16 @@ pub Migrations is db.Schema {
           for each row execute function total_adds_one_run()
         """,
     ),
+
+    // An abandoned run wasn't judged, so it can be queued again. This replaces run_is_judged_once.
+    db_rules.on_update(
+      "judged_run_is_final",
+      "run",
+      """
+        old.status = 'queued'
+          or (old.status = 'abandoned' and new.status = 'queued' and new.trace_sha256 = old.trace_sha256)
+        """,
+    ),
+    db_rules.drop("run_is_judged_once"),
   ]
 }

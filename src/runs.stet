@@ -22,7 +22,7 @@ pub fn add_routes(edit router: http.Router<Text>) {
   )
 }
 
-// A run is abandoned if the server itself kept failing to evaluate it.
+// A run is abandoned if the server itself kept failing to evaluate it. It can be sent again.
 type Status = queued | accepted | failed | unreadable | abandoned
 Status is Json
 Status is Row

@@ -50,15 +50,20 @@ fn upload(caller: SignedIn<Text>, edit out: http.Stream, project: Str, request: 
 data Earlier is Row { id: Int, trace_sha256: Text }
 
 // Returns the run's id. A runner that got no reply sends its run again, and that's the same run.
+// One that was abandoned is queued again, as if this were its first upload. The statement locks its
+// row, so only one of several uploads does that.
 fn add_run(edit tx: Tx, project: Tenant, name: RunName, trace: traces.Saved) -> Int {
   runs = access.runs(project)
   night = projects.current_night(edit tx, project)
-  added = tx.execute_one<Int>("""
+  queued = tx.execute_one<Int>("""
     insert into {runs} (name, trace_sha256, night) values ({name}, {trace.sha256}, {night})
-    on conflict (project_id, name) do nothing returning id
+    on conflict (project_id, name)
+    do update set status = excluded.status, uploaded_at = excluded.uploaded_at, night = excluded.night
+    where run.status = 'abandoned' and run.trace_sha256 = excluded.trace_sha256
+    returning id
     """)
 
-  if added is some(id) {
+  if queued is some(id) {
     traces.keep(edit tx, project, trace.id)
     worker.add_job(edit tx, project, id, night, trace.id)
     return id

@@ -71,7 +71,7 @@ fn evaluate(project: Tenant, work: Work) -> Outcome {
   evaluation.finish()
 }
 
-// This is the transaction that ends the job, so it commits once for each run.
+// This is the transaction that ends the job, so it commits once each time that a run is queued.
 fn save(project: Tenant, edit tx: Tx, work: Work, ending: jobs_sql.Outcome<Outcome>) {
   // The verdict that's added to the totals is the one that the run shows, and none is left out.
   claim before totals.add_run(_, _, run, night, sampled, verdict) {
