@@ -1,15 +1,7 @@
 # Notes
 
 ## Open questions
-- **Which trace format?** The spec names none. It's VCD (IEEE 1364), which every simulator writes.
-- **What if a sample is both ignored and illegal?** Illegal wins, since a run that wrongly passes is worse than one that wrongly fails. So an illegal combination fails the run even while another of the group's signals is in an ignored bin.
-- **Is a combination illegal while another of the group's signals is in no bin?** No. That sample matches no cross bin, so only a signal's own illegal bin can fail it. To watch two signals whatever a third does, give them a group of their own.
-- **Should a trace that lacks a group's signal be refused?** It isn't, since testbenches dump different signals. A missing signal is in no bin, a missing clock gives no samples, and the run's report lists both under `missing_signals`. So a misspelled name shows there and as empty bins, and fails no run.
-- **Should a trace that stops early be accepted?** It is, if it stops between two changes, since VCD has no end mark. So a simulation that crashed adds what it had dumped. To refuse those, runners would have to say that theirs finished.
-- **What are "tonight's totals"?** The running totals at the end of tonight. A comparison of the two nights' own runs is offered too.
-- **How much may a project store?** There's no quota on traces or runs, so one runner's key can fill the database that all projects share. The spec gives no figure to set one by.
-- **Who looks after a project whose members are all disabled?** Nobody can reach it, since the admin sees only their own. The admin could be allowed to add a member to any project.
-- **May one project learn how busy the others are?** It can. Groups and runs are numbered across the whole service, so a gap in a project's ids tells how many the others added in between. It doesn't tell which project, or anything in them. Numbering each project's own would hide that, but change the tables' keys.
+None.
 
 ## Rules that must always hold
 1. A sampled value is counted in the one bin whose ranges hold it, or in none. No two bins of a signal overlap.
@@ -23,6 +15,8 @@
 
 ## Other rules
 ### Sampling
+- Traces are VCD (IEEE 1364). One that stops between two changes is accepted, since VCD has no end mark.
+- A trace that lacks a group's signal is accepted too. A missing signal is in no bin, a missing clock gives no samples, and the run's report lists both under `missing_signals`. So a misspelled name shows there and as empty bins, and fails no run.
 - VHDL's `L` is 0 and its `H` is 1, for clocks and for each bit of a value. `U`, `W`, `X`, `Z` and `-` are unknown. A letter may be in either case.
 - A rising edge is a clock going from 0 to 1 between one time and the next, and a falling edge is the reverse. A change from or to an unknown level is no edge. Nor is one between `1` and `H` or between `0` and `L`, or a glitch within one time.
 - A sample has the values from just before its edge, so it doesn't see a change at the same time.
@@ -33,6 +27,8 @@
 ### Groups
 - A range includes both its ends. No two of a signal's ranges may overlap, even in one bin.
 - A group has one cross, of all its signals. A cross rule covers every bin of a signal that it doesn't name.
+- Illegal wins over ignored. So an illegal combination fails the run even while another of the group's signals is in an ignored bin.
+- No cross rule fires while one of the group's signals is in no bin. That sample matches no cross bin, so only a signal's own illegal bin can fail it. To watch two signals whatever a third does, give them a group of their own.
 - Ignored bins still show their hits. A group's `hit` and `total` add up its signals' bins and its cross bins.
 - A group can't be changed. Retire it and define another, which may have the same name and starts from zero. A retired group's totals can still be read.
 - A run is sampled for the groups that were in use when its upload ended.
@@ -44,12 +40,15 @@
 - An illegal sample in any group fails the whole run, even if the trace is malformed further on: it's sampled as if it ended just before the damage. Times in a report are in units of its `timescale`.
 - A run's name is unique in its project, for good. Sending the same name and trace again gives the same run, and another trace under that name gets 409.
 - A run belongs to the night in which its upload ended. A night is 24 hours long, and goes by the UTC date on which it starts.
+- Tonight's totals are the running totals at the end of tonight.
 - A trace is deleted once it's evaluated or its run is abandoned, or three hours after an upload that made no run began. Runs, their counts and the totals are never deleted.
 
 ### People and keys
-- A project's members all have the same rights, and its last member can't leave. Any engineer can start a project. The admin sees only the projects that they're in.
+- A project's members all have the same rights, and its last member can't leave. Any engineer can start a project. The admin sees only the projects that they're in, and can't enter another, even one whose members are all disabled.
+- Groups and runs are numbered across the whole service, so a gap in a project's ids tells how many the others added in between. It doesn't tell which project, or anything in them.
 - A key can't read anything, even its own run's result. It ends when its maker leaves the project, changes their password or is disabled, and an upload that's under way then makes no run.
 
 ### Limits
 - A definition has up to 64 KiB, 16 signals, 256 cross rules and 100,000 cross bins. A project has up to 500 groups in use, with 1,000,000 cross bins in all.
 - A trace may have 1 GiB, and its upload may take two hours. One try at evaluating it gets an hour of CPU time. A sampled signal's code may have 1,000 bytes.
+- There's no quota on traces or runs, so one runner's key can fill the database that all projects share.
