@@ -6,12 +6,13 @@ None.
 ## Rules that must always hold
 1. A sampled value is counted in the one bin whose ranges hold it, or in none. No two bins of a signal overlap.
 2. A cross bin's count is the number of samples whose signals all fell into its bins.
-3. A run that hits an illegal bin never passes, and its report names that sample's time and values.
+3. A run with a sample that hits an illegal bin never passes, and its report names that sample's time and values.
 4. Ignored and illegal bins, and cross bins that contain one, never count toward the hit or total figures of coverage.
 5. A project's totals are the sum of its accepted runs' counts. No run is lost or counted twice, whatever crashes or is sent again, and a failed run adds nothing.
 6. A runner's key can upload to its own project and do nothing else. Nobody outside a project sees or changes it.
 7. A trace gives the same status, report and counts as it would with each `L` in its values written as 0, and each `H` as 1.
 8. However often a run is abandoned and sent again, and whatever crashes, it's added to the totals once if it ends as accepted, and otherwise not at all.
+9. Each of a group's edges is counted exactly once, as sampled, skipped or undecided, and only the sampled ones affect its bins, its cross bins and the run's verdict.
 
 ## Other rules
 ### Sampling
@@ -23,6 +24,14 @@ None.
 - A signal's name is its scopes and its own name, joined by dots, without a bit range such as `[7:0]`. A vector that's dumped a bit at a time isn't put back together: `data[3]` is a signal of its own.
 - `$scope module $end` opens a scope that adds nothing to its signals' names, at any depth, and its `$upscope` closes it alone. Any other `$scope` with fewer than two words is malformed.
 - Values are unsigned. One with an unknown bit, one of 2^64 or more, a real and a string are in no bin, and a report shows them as null.
+
+### Conditions
+- A condition looks at its signal's values from just before the group's last `for_edges` edges, including this one and those that weren't sampled. It's false if the trace has had fewer edges, or one of those values is a number outside all its ranges. Otherwise it's unknown if a report would show one of them as null, and true if not.
+- An edge is skipped if a condition in `all_of` is false, or `any_of` has conditions and they're all false. It's sampled if all of `all_of` are true, and `any_of` is empty or has one that's true. Any other edge is undecided.
+- A condition may name any signal, and its ranges may overlap. It adds nothing to the cross or to the group's 16 signals, and changes no `total`.
+- A condition's signal that the trace lacks is unknown throughout, though the condition is still false until there have been `for_edges` edges. `missing_signals` has each name once: the clock, the group's signals, and then those of `all_of` and `any_of`.
+- `sample_when` and its lists may be left out, but a null gets 400. A group that was defined without `sample_when` is shown without it.
+- `skipped` and `undecided` add up over accepted runs as `samples` does. They're 0 in reports and totals that were saved before there were conditions.
 
 ### Groups
 - A range includes both its ends. No two of a signal's ranges may overlap, even in one bin.
@@ -49,6 +58,6 @@ None.
 - A key can't read anything, even its own run's result. It ends when its maker leaves the project, changes their password or is disabled, and an upload that's under way then makes no run.
 
 ### Limits
-- A definition has up to 64 KiB, 16 signals, 256 cross rules and 100,000 cross bins. A project has up to 500 groups in use, with 1,000,000 cross bins in all.
-- A trace may have 1 GiB, and its upload may take two hours. One try at evaluating it gets an hour of CPU time. A sampled signal's code may have 1,000 bytes.
+- A definition has up to 64 KiB, 16 signals, 16 conditions, 256 cross rules and 100,000 cross bins. `for_edges` is from 1 to 1,000,000. A project has up to 500 groups in use, with 1,000,000 cross bins in all.
+- A trace may have 1 GiB, and its upload may take two hours. One try at evaluating it gets an hour of CPU time. The code of a signal that a group or its conditions name may have 1,000 bytes.
 - There's no quota on traces or runs, so one runner's key can fill the database that all projects share.
