@@ -219,5 +219,19 @@ pub Migrations is db.Schema {
         """,
     ),
     db_rules.drop("run_is_judged_once"),
+
+    // total_adds_one_run now compares the skipped and undecided edges too, which older counts lack.
+    // An older build would ignore a group's conditions, so it must not start.
+    db.step(
+      "check_skipped_and_undecided",
+      """
+        create or replace function samples_and_bins(counts text) returns bigint[] language sql immutable
+        return (
+          select array[samples, coalesce(skipped, 0), coalesce(undecided, 0)]
+            || string_to_array(translate(bins, '[]', ''), ',')::bigint[]
+          from json_to_record((split_part(counts, ',"cross_bins"', 1) || '}')::json)
+            as head (samples bigint, skipped bigint, undecided bigint, bins text))
+        """,
+    ).block_rollback(),
   ]
 }

@@ -5,7 +5,7 @@ import server/scenarios
 import ./cover { alu }
 import ./evaluation { trace_of }
 import ./main { Bench, change_database, commit_all, logged_in, new_bench, with_server }
-import ./tally { tally_of }
+import ./tally { Counts, tally_of }
 import ./totals { date_of, set_night }
 
 with scenarios
@@ -20,8 +20,8 @@ fn bench_with_two_nights() -> Bench {
   bench
 }
 
-fn counts_of(samples: Size, op: u64 = 0) -> Text {
-  json.encode(tally_of(List.filled(samples, (op, 1))).counts)
+fn counts_of(samples: Size, op: u64 = 0, skipped: Int = 0, undecided: Int = 0) -> Text {
+  json.encode(Counts { ..tally_of(List.filled(samples, (op, 1))).counts, skipped, undecided })
 }
 
 fn save_total(night: Int, runs: Int, counts: Str, last_run: Str = "c") -> Sql {
@@ -78,6 +78,48 @@ test "the database refuses a commit that would part a total from its runs' count
     commit_all([accept, record, own, later])
     expect bench.engineer.get("{bench.group}/coverage?night={date_of(3)}").int_at("samples") == 7
   })
+}
+
+test "the database checks a total's skipped and undecided edges, even if it was saved without them" {
+  with_server(() => {
+    _ = bench_with_two_nights()
+    if each(true, false) { make_counts_old() }
+
+    // Run c has one sample on night 1, and skipped 20 edges and left 30 undecided.
+    change_database("""
+      insert into run (project_id, name, trace_sha256, night, status)
+      select id, 'c', '', {date_of(1)}::date, 'accepted' from project
+      """)
+    record: Sql = """
+      insert into run_counts (project_id, run_id, group_id, counts)
+      select project_id, (select id from run where name = 'c'), id, {counts_of(1, 0, 20, 30)} from cover_group
+      """
+    own = save_total(1, 2, counts_of(2, 0, 20, 30))
+    later = save_total(2, 3, counts_of(4, 0, 20, 30))
+
+    for (skipped, undecided) in [(0, 0), (21, 30), (20, 29), (30, 20)] {
+      wrong_own = save_total(1, 2, counts_of(2, 0, skipped, undecided))
+      wrong_later = save_total(2, 3, counts_of(4, 0, skipped, undecided))
+      for statements in [[record, wrong_own, later], [record, own, wrong_later]] {
+        expect commit_all(statements) fails e and "{e}".contains("total_adds_one_run")
+      }
+    }
+
+    commit_all([record, own, later])
+  })
+}
+
+// Rewrites the counts as they were saved before there were conditions.
+fn make_counts_old() {
+  new_fields = `"skipped":0,"undecided":0,`
+  commit_all([
+    "alter table total disable trigger user",
+    "alter table run_counts disable trigger user",
+    "update total set counts = replace(counts, {new_fields}, '')",
+    "update run_counts set counts = replace(counts, {new_fields}, '')",
+    "alter table total enable trigger user",
+    "alter table run_counts enable trigger user",
+  ])
 }
 
 test "a judged run never changes, and an abandoned one can only be queued again, with its trace" {

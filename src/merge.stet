@@ -14,12 +14,14 @@ pub fn contribution(verdict: Verdict) -> [Counts] {
 }
 
 // One of the numbers in a Counts.
-pub type Counter = samples | bin(signal: Int, bin: Int) | cross_bin(Int)
+pub type Counter = samples | skipped | undecided | bin(signal: Int, bin: Int) | cross_bin(Int)
 
 // It's 0 for a bin that the group doesn't have.
 pub fn count_at(counts: Counts, counter: Counter) -> Int {
   match counter {
     :samples => counts.samples
+    :skipped => counts.skipped
+    :undecided => counts.undecided
     :bin(signal, bin) => (counts.bins.get(signal) else return 0).get(bin) else 0
     :cross_bin(number) => counts.cross_bins.get(number) else 0
   }
@@ -40,6 +42,8 @@ pub fn sum(total: Counts, run: Counts) -> Counts {
 
   Counts {
     samples: total.samples + run.samples,
+    skipped: total.skipped + run.skipped,
+    undecided: total.undecided + run.undecided,
     bins: List.filled_by(total.bins.size, at => add_each(total.bins[at], run.bins[at])),
     cross_bins: add_each(total.cross_bins, run.cross_bins),
   }
@@ -59,6 +63,8 @@ pub fn difference(total: Counts, earlier: Counts) -> Counts {
 
   Counts {
     samples: total.samples - earlier.samples,
+    skipped: total.skipped - earlier.skipped,
+    undecided: total.undecided - earlier.undecided,
     bins: List.filled_by(total.bins.size, at => subtract_each(total.bins[at], earlier.bins[at])),
     cross_bins: subtract_each(total.cross_bins, earlier.cross_bins),
   }

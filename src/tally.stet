@@ -5,12 +5,19 @@ import ./cross { falls_into, picks_of }
 import ./signals { Signal, Value, holds }
 
 // How many samples were taken, and how many of them fell into each bin of each signal, and into
-// each cross bin.
-pub data Counts { samples: Int, bins: List<List<Int>>, cross_bins: List<Int> }
+// each cross bin. The clock's other edges were skipped or undecided.
+pub data Counts {
+  samples: Int,
+  skipped: Int = 0,
+  undecided: Int = 0,
+  bins: List<List<Int>>,
+  cross_bins: List<Int>,
+}
+
 pub Counts is Json { is_saved = true }
 
 pub fn Counts.zero(group: Group) -> Counts {
-  claim result.fits(group) and result.samples == 0
+  claim result.fits(group) and result.samples == 0 and result.skipped == 0 and result.undecided == 0
   claim every hits in result.bins {
     every count in hits { count == 0 }
   }
