@@ -53,7 +53,16 @@ fn load(edit tx: Tx, project: Tenant, id: Int, nights: Nights) -> Sides {
   Sides { group, before, after }
 }
 
-data Summary is Json { night: Date, runs: Int, samples: Int, hit: Int, total: Int, cross: Figures }
+data Summary is Json {
+  night: Date,
+  runs: Int,
+  samples: Int,
+  skipped: Int,
+  undecided: Int,
+  hit: Int,
+  total: Int,
+  cross: Figures,
+}
 
 fn summarize(group: Group, night: Date, total: Total) -> Summary {
   measured = coverage.measure(group, total.counts)
@@ -61,6 +70,8 @@ fn summarize(group: Group, night: Date, total: Total) -> Summary {
     night,
     runs: total.runs,
     samples: total.counts.samples,
+    skipped: total.counts.skipped,
+    undecided: total.counts.undecided,
     hit: measured.overall.hit,
     total: measured.overall.total,
     cross: measured.cross,

@@ -21,9 +21,11 @@ test "tonight's totals are compared with last night's" {
     bench = bench_after_two_nights()
     compared = bench.engineer.get("{bench.group}/comparison")
     expect compared.json_at("before")
-      == `{"night":"2027-02-28","runs":1,"samples":2,"hit":5,"total":9,"cross":{"hit":2,"total":4}}`
+      == `{"night":"2027-02-28","runs":1,"samples":2,"skipped":0,"undecided":0,`
+        + `"hit":5,"total":9,"cross":{"hit":2,"total":4}}`
     expect compared.json_at("after")
-      == `{"night":"2027-03-01","runs":2,"samples":6,"hit":7,"total":9,"cross":{"hit":3,"total":4}}`
+      == `{"night":"2027-03-01","runs":2,"samples":6,"skipped":0,"undecided":0,`
+        + `"hit":7,"total":9,"cross":{"hit":3,"total":4}}`
     expect compared.json_at("changed_bins")
       == `[{"signal":"top.op","bin":"div","hits_before":0,"hits_after":2}]`
     expect compared.json_at("changed_cross_bins.items")

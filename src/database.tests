@@ -2,9 +2,10 @@
 import json
 import sql
 import server/scenarios
+import server/test_db
 import ./cover { alu }
 import ./evaluation { trace_of }
-import ./main { Bench, change_database, commit_all, logged_in, new_bench, with_server }
+import ./main { Bench, change_database, commit_all, edge_counts, logged_in, new_bench, with_server }
 import ./tally { Counts, tally_of }
 import ./totals { date_of, set_night }
 
@@ -109,17 +110,44 @@ test "the database checks a total's skipped and undecided edges, even if it was 
   })
 }
 
-// Rewrites the counts as they were saved before there were conditions.
+// Rewrites the counts and the reports as they were saved before there were conditions.
 fn make_counts_old() {
   new_fields = `"skipped":0,"undecided":0,`
   commit_all([
     "alter table total disable trigger user",
     "alter table run_counts disable trigger user",
+    "alter table run disable trigger user",
     "update total set counts = replace(counts, {new_fields}, '')",
     "update run_counts set counts = replace(counts, {new_fields}, '')",
+    "update run set report = replace(report, {new_fields}, '')",
     "alter table total enable trigger user",
     "alter table run_counts enable trigger user",
+    "alter table run enable trigger user",
   ])
+
+  expect test_db.rows("""
+    select counts from total where counts like '%skipped%'
+    union all select counts from run_counts where counts like '%skipped%'
+    union all select report from run where report like '%skipped%'
+    """)
+    .is_empty()
+}
+
+test "what was saved before there were conditions shows 0 for the new counts, and gains runs" {
+  with_server(() => {
+    bench = bench_with_two_nights()
+    make_counts_old()
+    run = bench.engineer.get("{bench.project}/runs?name=b").int_at("items.0.id")
+    expect edge_counts(bench.outcome_of(run), "report.groups.0.") == "2/0/0"
+    expect edge_counts(bench.engineer.get("{bench.group}/coverage?run={run}")) == "2/0/0"
+    compared = bench.engineer.get("{bench.group}/comparison")
+    expect edge_counts(compared, "before.") == "1/0/0"
+    expect edge_counts(compared, "after.") == "3/0/0"
+
+    set_night(each(0, 1, 2, 3))
+    expect bench.run("c", trace_of([(0, 1)])).text_at("status") == "accepted"
+    expect edge_counts(bench.engineer.get("{bench.group}/coverage?night={date_of(3)}")) == "4/0/0"
+  })
 }
 
 test "a judged run never changes, and an abandoned one can only be queued again, with its trace" {

@@ -32,7 +32,13 @@ pub fn Evaluation.add(edit self, chunk: [u8]) {
 }
 
 // What a run's report says about one group. A signal or a clock that the trace lacks is missing.
-pub data GroupSummary is Json { name: Text, samples: Int, missing_signals: List<Text> }
+pub data GroupSummary is Json {
+  name: Text,
+  samples: Int,
+  skipped: Int = 0,
+  undecided: Int = 0,
+  missing_signals: List<Text>,
+}
 
 pub data Outcome {
   verdict: Verdict,
@@ -101,5 +107,6 @@ fn summarize(tally: Tally, reader: vcd.Reader) -> GroupSummary {
     if not reader.is_declared(signal.name) { missing_signals.push_unique(signal.name) }
   }
 
-  GroupSummary { name: group.name, samples: tally.counts.samples, missing_signals }
+  Counts { samples, skipped, undecided, .. } = tally.counts
+  GroupSummary { name: group.name, samples, skipped, undecided, missing_signals }
 }

@@ -88,6 +88,11 @@ pub fn Bench.run(self, name: Str, trace: Str) -> Reply {
   @outcome_of(@upload(name, trace).int_at("id"))
 }
 
+// Describes the counts in the object at `path` as "samples/skipped/undecided".
+pub fn edge_counts(reply: Reply, path: Str = "") -> Text {
+  ["samples", "skipped", "undecided"].map(field => "{reply.int_at("{path}{field}")}").join("/")
+}
+
 // Time passes quickest while the server is off.
 pub fn skip_days(count: Int) {
   kill()

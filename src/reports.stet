@@ -53,6 +53,8 @@ data CoverageView is Json {
   name: Text,
   runs: Int,
   samples: Int,
+  skipped: Int,
+  undecided: Int,
   hit: Int,
   total: Int,
   cross: Figures,
@@ -78,6 +80,8 @@ fn show_coverage(engineer: Engineer, edit tx: Tx, group: Int, scope: Scope) -> C
     name: found.name,
     runs: total.runs,
     samples: total.counts.samples,
+    skipped: total.counts.skipped,
+    undecided: total.counts.undecided,
     hit: measured.overall.hit,
     total: measured.overall.total,
     cross: measured.cross,

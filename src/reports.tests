@@ -14,7 +14,8 @@ test "coverage shows each bin's hits, and figures that leave out ignored and ill
 
     expect bench.engineer.get("{bench.group}/coverage").body.trim()
       == [
-        `{"name":"alu","runs":2,"samples":5,"hit":4,"total":9,"cross":{"hit":1,"total":4},"signals":[`,
+        `{"name":"alu","runs":2,"samples":5,"skipped":0,"undecided":0,`,
+        `"hit":4,"total":9,"cross":{"hit":1,"total":4},"signals":[`,
         `{"name":"top.op","hit":1,"total":2,"bins":[`,
         `{"name":"add","kind":"counted","hits":4},{"name":"div","kind":"counted","hits":0},`,
         `{"name":"nop","kind":"ignored","hits":1},{"name":"reserved","kind":"illegal","hits":0}]},`,
