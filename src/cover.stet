@@ -3,14 +3,11 @@
 import error
 import json { Json }
 import ./cross { cross_size, picks_of }
-import ./signals { Bin, Kind, Name, Signal }
+import ./signals { Bin, Kind, Name, Signal, SignalName }
 
 // ## As an engineer writes it
 
 pub type Edge = rising | falling
-
-// A signal's full name in a trace, such as top.alu.op.
-pub type SignalName = Text where 1 <= it.size <= 1_000
 
 pub data SignalBins is Json { name: SignalName, bins: List<Bin> }
 

@@ -1,6 +1,9 @@
 // A signal of a cover group, whose values are divided into bins.
 import json { Json }
 
+// A signal's full name in a trace, such as top.alu.op.
+pub type SignalName = Text where 1 <= it.size <= 1_000
+
 // What a signal held when it was sampled. It's none if that wasn't a number, as when a bit was x.
 pub type Value = u64?
 
