@@ -10,6 +10,11 @@ pub type EdgeCount = Int where 1 <= it <= 1_000_000
 pub data Condition is Json { signal: SignalName, ranges: Ranges, for_edges: EdgeCount = 1 }
 pub data SampleWhen is Json { all_of: List<Condition> = [], any_of: List<Condition> = [] }
 
+// The signals that the conditions name, in order. One may come more than once.
+pub fn SampleWhen.signals(self) -> List<Text> {
+  @all_of.map(each => copy each.signal) + @any_of.map(each => copy each.signal)
+}
+
 // ## What they mean
 
 pub type Truth = no | unknown | yes

@@ -2,6 +2,7 @@
 // cross bins.
 import error
 import json { Json }
+import ./conditions { SampleWhen }
 import ./cross { cross_size, picks_of }
 import ./signals { Bin, Kind, Name, Signal, SignalName }
 
@@ -20,12 +21,17 @@ pub data Definition {
   edge: Edge = :rising,
   signals: List<SignalBins>,
   cross_rules: List<CrossRule> = [],
+  sample_when: SampleWhen? = none,
 }
 
-pub Definition is Json { is_saved = true }
+pub Definition is Json {
+  is_saved = true
+  null_is_none = false
+}
 
 const max_signals = 16
 const max_rules = 256
+const max_conditions = 16
 
 // ## Checked, and ready to sample
 
@@ -36,6 +42,7 @@ pub type Group {
   pub readonly signals: List<Signal>,
   pub readonly rules: List<CrossRule>,
   pub readonly cross_kinds: List<Kind>,
+  pub readonly sample_when: SampleWhen,
 }
   claim @cross_kinds.size == cross_size(@signals)
   claim every number, kind in @cross_kinds {
@@ -87,6 +94,10 @@ pub fn Group.new(definition: Definition) -> Group {
 
   claim if succeeds { identical(result.rules, definition.cross_rules) }
   claim if succeeds {
+    result.sample_when == (definition.sample_when else SampleWhen {})
+  }
+
+  claim if succeeds {
     result.signals.size == definition.signals.size and every at, given in definition.signals {
       result.signals[at].name == given.name and result.signals[at].bins == given.bins
     }
@@ -110,6 +121,11 @@ pub fn Group.new(definition: Definition) -> Group {
 
   for at, rule in rules { check_rule(rule, signals, "cross_rules[{at}]") }
 
+  sample_when = definition.sample_when else SampleWhen {}
+  if sample_when.all_of.size + sample_when.any_of.size > max_conditions {
+    fail invalid("sample_when", "a group has at most {max_conditions} conditions")
+  }
+
   count = cross.count_bins(signals)
     else fail invalid("signals", "a group has at most {cross.max_cross_bins} cross bins")
 
@@ -121,6 +137,7 @@ pub fn Group.new(definition: Definition) -> Group {
     signals,
     rules,
     cross_kinds,
+    sample_when,
   }
 }
 

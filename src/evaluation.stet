@@ -1,7 +1,7 @@
 // Samples one trace for some cover groups, a chunk at a time.
 import json { Json }
 import ./cover { Group }
-import ./sampler { Sampler, are_samples, end_of_time, is_edge, values_before }
+import ./sampler { Sampler, decision_at, end_of_time, is_tally_of, values_before }
 import ./tally { Counts, Tally, is_illegal }
 import ./vcd { Malformed }
 import ./verdict { Verdict }
@@ -62,9 +62,10 @@ fn Evaluation.read_to_end(edit self) {
   }
 }
 
-spec fn has_illegal_edge(changes: [sampler.Change], group: Group) -> Bool {
+spec fn has_illegal_sample(changes: [sampler.Change], group: Group) -> Bool {
   any time: u64 {
-    is_edge(changes, group, time) and is_illegal(group, values_before(changes, group, time))
+    decision_at(changes, group, time) == :sampled
+      and is_illegal(group, values_before(changes, group, time))
   }
 }
 
@@ -72,7 +73,7 @@ spec fn has_illegal_edge(changes: [sampler.Change], group: Group) -> Bool {
 spec fn are_counts_of(counts: Counts, changes: [sampler.Change], group: Group) -> Bool {
   any tally: Tally {
     identical(tally.group, group)
-      and are_samples(tally.seen, changes, group, end_of_time)
+      and is_tally_of(tally, changes, end_of_time)
       and tally.counts == counts
   }
 }
@@ -81,7 +82,7 @@ spec fn are_counts_of(counts: Counts, changes: [sampler.Change], group: Group) -
 fn Evaluation.conclude(take self) -> Outcome {
   spec changes = (old self).sampler.changes()
   spec groups = (old self).groups()
-  claim (result.verdict is :failed(_)) == any group in groups { has_illegal_edge(changes, group) }
+  claim (result.verdict is :failed(_)) == any group in groups { has_illegal_sample(changes, group) }
   claim (result.verdict is :accepted(_))
     == ((old self).malformed is none and result.verdict is not :failed(_))
   claim if result.verdict is :accepted(counts) {
@@ -105,6 +106,10 @@ fn summarize(tally: Tally, reader: vcd.Reader) -> GroupSummary {
   if not reader.is_declared(group.clock) { missing_signals.push(group.clock) }
   for signal in group.signals {
     if not reader.is_declared(signal.name) { missing_signals.push_unique(signal.name) }
+  }
+
+  for name in group.sample_when.signals() {
+    if not reader.is_declared(name) { missing_signals.push_unique(name) }
   }
 
   Counts { samples, skipped, undecided, .. } = tally.counts

@@ -1,4 +1,6 @@
-// Follows the values that a trace gives its signals, and samples each group at its clock's edges.
+// Follows the values that a trace gives its signals, and samples each group at those edges of its
+// clock where its conditions hold.
+import ./conditions { Condition, Decision, Truth, Watch, decision_of, truth_of }
 import ./cover { Edge, Group }
 import ./signals { Value }
 import ./tally { Sample, Tally }
@@ -30,22 +32,57 @@ pub spec fn is_edge(changes: [Change], group: Group, time: Int) -> Bool {
   }
 }
 
-// There's one sample for each of the group's edges before `end`, in order, and no other. As a
-// flip-flop would, each has the values from just before its edge.
+// A signal's value from just before each of the group's edges that come before `end`.
+spec fn values_at_edges(changes: [Change], group: Group, signal: Text, end: Int) -> [Value] {
+  if end <= 0 { return [] }
+  earlier = values_at_edges(changes, group, signal, end - 1)
+  if not is_edge(changes, group, end - 1) { return earlier }
+  earlier + [value_before(changes, signal, end - 1)]
+}
+
+spec fn truths_at(changes: [Change], group: Group, asked: [Condition], time: Int) -> [Truth] {
+  asked.map(each => truth_of(each, values_at_edges(changes, group, each.signal, time + 1)))
+}
+
+// It's none if the group has no edge at this time.
+pub spec fn decision_at(changes: [Change], group: Group, time: Int) -> Decision? {
+  if not is_edge(changes, group, time) { return none }
+  decision_of(
+    truths_at(changes, group, group.sample_when.all_of, time),
+    truths_at(changes, group, group.sample_when.any_of, time),
+  )
+}
+
+// How many of the group's edges before `end` have this decision.
+spec fn count_of(changes: [Change], group: Group, decision: Decision, end: Int) -> Int {
+  if end <= 0 { return 0 }
+  count_of(changes, group, decision, end - 1)
+    + if decision_at(changes, group, end - 1) == decision { 1 } else { 0 }
+}
+
+// There's one sample for each of the group's sampled edges before `end`, in order, and no other. As
+// a flip-flop would, each has the values from just before its edge.
 pub spec fn are_samples(samples: [Sample], changes: [Change], group: Group, end: Int) -> Bool {
   opaque
 
   (every sample in samples {
     sample.time < end
-      and is_edge(changes, group, sample.time)
+      and decision_at(changes, group, sample.time) == :sampled
       and sample.values == values_before(changes, group, sample.time)
   })
     and (every at in 1..samples.size { samples[at - 1].time < samples[at].time })
     and every time: u64 {
-      if time < end and is_edge(changes, group, time) {
+      if time < end and decision_at(changes, group, time) == :sampled {
         any sample in samples { sample.time == time }
       }
     }
+}
+
+pub spec fn is_tally_of(tally: Tally, changes: [Change], end: Int) -> Bool {
+  are_samples(tally.seen, changes, tally.group, end)
+    and tally.counts.samples == count_of(changes, tally.group, :sampled, end)
+    and tally.counts.skipped == count_of(changes, tally.group, :skipped, end)
+    and tally.counts.undecided == count_of(changes, tally.group, :undecided, end)
 }
 
 // A time is a u64, so this comes after every change.
@@ -101,6 +138,49 @@ fn Wires.set(edit self, time: u64, slot: Size, value: Value) {
   @changes = proof_only(@changes + [Change { time, signal: @names[slot], value }])
 }
 
+// ## Conditions
+
+// A watch for each condition in a list, and the slot of its signal.
+data Probes { slots: List<Size>, watches: List<Watch> }
+data Gate { all_of: Probes, any_of: Probes }
+
+spec fn are_probes_of(probes: Probes, asked: [Condition], names: [Text]) -> Bool {
+  probes.slots.size == asked.size
+    and probes.watches.size == asked.size
+    and every at in 0..asked.size {
+      names.get(probes.slots[at]) == some(asked[at].signal)
+        and probes.watches[at].condition == asked[at]
+    }
+}
+
+spec fn have_seen(watches: [Watch], changes: [Change], group: Group, end: Int) -> Bool {
+  every watch in watches {
+    watch.seen == values_at_edges(changes, group, watch.condition.signal, end)
+  }
+}
+
+spec fn is_gate_of(gate: Gate, group: Group, names: [Text], changes: [Change], end: Int) -> Bool {
+  are_probes_of(gate.all_of, group.sample_when.all_of, names)
+    and are_probes_of(gate.any_of, group.sample_when.any_of, names)
+    and have_seen(gate.all_of.watches, changes, group, end)
+    and have_seen(gate.any_of.watches, changes, group, end)
+}
+
+fn Probes.new(asked: [Condition], slots: Map<Text, Size>) -> Probes {
+  Probes { slots: asked.map(each => slots[each.signal]), watches: asked.map(each => Watch(each)) }
+}
+
+fn Probes.add_edge(edit self, wires: Wires) {
+  for at, slot in @slots { @watches[at].add(wires.before[slot]) }
+}
+
+// Every watch has to see every edge, even one that another condition has already decided.
+fn Gate.add_edge(edit self, wires: Wires) -> Decision {
+  @all_of.add_edge(wires)
+  @any_of.add_edge(wires)
+  conditions.decide(@all_of.watches, @any_of.watches)
+}
+
 // ## Sampling
 
 // The slots in which a group's clock and signals are kept.
@@ -112,19 +192,21 @@ spec fn is_wiring_of(wiring: Wiring, group: Group, names: [Text]) -> Bool {
     and every at, slot in wiring.signals { names.get(slot) == some(group.signals[at].name) }
 }
 
-pub type Sampler { wires: Wires, wirings: List<Wiring>, tallies: List<Tally> }
-  claim are_sampled(@tallies, @wirings, @wires.names, @wires.changes, @wires.time)
+pub type Sampler { wires: Wires, wirings: List<Wiring>, gates: List<Gate>, tallies: List<Tally> }
+  claim are_sampled(@tallies, @gates, @wirings, @wires.names, @wires.changes, @wires.time)
 
 spec fn are_sampled(
   tallies: [Tally],
+  gates: [Gate],
   wirings: [Wiring],
   names: [Text],
   changes: [Change],
   end: Int,
 ) -> Bool {
-  wirings.size == tallies.size and every at in 0..tallies.size {
+  wirings.size == tallies.size and gates.size == tallies.size and every at in 0..tallies.size {
     is_wiring_of(wirings[at], tallies[at].group, names)
-      and are_samples(tallies[at].seen, changes, tallies[at].group, end)
+      and is_gate_of(gates[at], tallies[at].group, names, changes, end)
+      and is_tally_of(tallies[at], changes, end)
   }
 }
 
@@ -139,18 +221,24 @@ pub fn Sampler.new(take groups: List<Group>) -> Sampler {
   for group in groups {
     wanted.add(group.clock)
     for signal in group.signals { wanted.add(signal.name) }
+    wanted.extend(group.sample_when.signals())
   }
 
   names = wanted.keys()
   slots = slots_of(names)
-  var wirings = List<Wiring>(), tallies = List<Tally>()
+  var wirings = List<Wiring>(), gates = List<Gate>(), tallies = List<Tally>()
   for group in take groups {
     signals = group.signals.map(signal => slots[signal.name])
     wirings.push(Wiring { clock: slots[group.clock], signals })
+    gates.push(Gate {
+      all_of: Probes(group.sample_when.all_of, slots),
+      any_of: Probes(group.sample_when.any_of, slots),
+    })
+
     tallies.push(Tally(group))
   }
 
-  Sampler { wires: Wires(names), wirings, tallies }
+  Sampler { wires: Wires(names), wirings, gates, tallies }
 }
 
 fn slots_of(names: [Text]) -> Map<Text, Size> {
@@ -161,7 +249,7 @@ fn slots_of(names: [Text]) -> Map<Text, Size> {
   slots
 }
 
-// The clocks and signals of all the groups, by slot.
+// The signals that the groups and their conditions name, and their clocks, by slot.
 pub fn Sampler.names(self) -> [Text] { @wires.names }
 
 // Changes have to come in order of time.
@@ -169,7 +257,7 @@ pub fn Sampler.add(edit self, time: u64, slot: Size, value: Value) {
   claim identical(@groups(), (old self).groups()) and @names() == (old self).names()
   claim @changes() == (old self).changes() + [Change { time, signal: @names()[slot], value }]
 
-  if time > @wires.time { sample_edges(edit @tallies, @wirings, @wires) }
+  if time > @wires.time { sample_edges(edit @tallies, edit @gates, @wirings, @wires) }
   spec earlier = @wires
   @wires.set(time, slot, value)
   prove every at in 0..@tallies.size {
@@ -195,12 +283,10 @@ pub fn Sampler.add(edit self, time: u64, slot: Size, value: Value) {
 
 pub fn Sampler.finish(take self) -> List<Tally> {
   claim identical(result.map(tally => tally.group), (old self).groups())
-  claim every tally in result {
-    are_samples(tally.seen, (old self).changes(), tally.group, end_of_time)
-  }
+  claim every tally in result { is_tally_of(tally, (old self).changes(), end_of_time) }
 
-  var Sampler { wires, wirings, tallies } = take self
-  sample_edges(edit tallies, wirings, wires)
+  var Sampler { wires, wirings, gates, tallies } = take self
+  sample_edges(edit tallies, edit gates, wirings, wires)
   prove every tally in tallies {
     are_samples(tally.seen, wires.changes, tally.group, end_of_time)
   } by {
@@ -211,22 +297,28 @@ pub fn Sampler.finish(take self) -> List<Tally> {
 }
 
 // Takes the samples of the wires' current time.
-fn sample_edges(edit tallies: [Tally], wirings: [Wiring], wires: Wires) {
-  proved require are_sampled(tallies, wirings, wires.names, wires.changes, wires.time)
-  claim are_sampled(tallies, wirings, wires.names, wires.changes, wires.time + 1)
+fn sample_edges(edit tallies: [Tally], edit gates: [Gate], wirings: [Wiring], wires: Wires) {
+  proved require are_sampled(tallies, gates, wirings, wires.names, wires.changes, wires.time)
+  claim are_sampled(tallies, gates, wirings, wires.names, wires.changes, wires.time + 1)
   claim every at in 0..tallies.size { identical(tallies[at].group, (old tallies)[at].group) }
 
-  for at, wiring in wirings { sample_edge(edit tallies[at], wiring, wires) }
+  for at, wiring in wirings { sample_edge(edit tallies[at], edit gates[at], wiring, wires) }
 }
 
-fn sample_edge(edit tally: Tally, wiring: Wiring, wires: Wires) {
+fn sample_edge(edit tally: Tally, edit gate: Gate, wiring: Wiring, wires: Wires) {
   proved require is_wiring_of(wiring, tally.group, wires.names)
-  proved require are_samples(tally.seen, wires.changes, tally.group, wires.time)
+  proved require is_gate_of(gate, tally.group, wires.names, wires.changes, wires.time)
+  proved require is_tally_of(tally, wires.changes, wires.time)
   claim identical(tally.group, old tally.group)
-  claim are_samples(tally.seen, wires.changes, tally.group, wires.time + 1)
+  claim is_gate_of(gate, tally.group, wires.names, wires.changes, wires.time + 1)
+  claim is_tally_of(tally, wires.changes, wires.time + 1)
 
   if edge_between(wires.before[wiring.clock], wires.now[wiring.clock]) == tally.group.edge {
-    tally.add(wires.time, wiring.signals.map(slot => wires.before[slot]))
+    match gate.add_edge(wires) {
+      :sampled => tally.add(wires.time, wiring.signals.map(slot => wires.before[slot]))
+      :skipped => tally.add_skipped()
+      :undecided => tally.add_undecided()
+    }
   }
 }
 

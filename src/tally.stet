@@ -95,6 +95,7 @@ pub spec fn is_illegal(group: Group, values: [Value]) -> Bool {
 
 pub fn Tally.new(take group: Group) -> Tally {
   claim identical(result.group, group) and result.seen.size == 0
+  claim result.counts.skipped == 0 and result.counts.undecided == 0
 
   counts = Counts.zero(group)
   Tally { group, counts }
@@ -104,6 +105,7 @@ pub fn Tally.add(edit self, time: u64, values: [Value]) {
   require values.size == @group.signals.size
   claim identical(@group, old @group)
   claim @seen == old @seen + [Sample { time, values }]
+  claim @counts.skipped == old @counts.skipped and @counts.undecided == old @counts.undecided
 
   has_illegal_bin = add_to_bins(edit @counts.bins, @group.signals, values)
   var is_illegal_cross = false
@@ -119,6 +121,10 @@ pub fn Tally.add(edit self, time: u64, values: [Value]) {
   @counts.samples += 1
   @seen = proof_only(@seen + [Sample { time, values }])
 }
+
+pub fn Tally.add_skipped(edit self) { @counts.skipped += 1 }
+
+pub fn Tally.add_undecided(edit self) { @counts.undecided += 1 }
 
 // Returns whether any of the values is in an illegal bin.
 fn add_to_bins(edit hits: List<List<Int>>, signals: [Signal], values: [Value]) -> Bool {

@@ -1,0 +1,161 @@
+// Groups with conditions, from their definitions to their totals.
+import server/scenarios { Reply }
+import ./evaluation { example_group, example_trace }
+import ./main { Bench, edge_counts, logged_in, new_bench, new_group, skip_days, with_server }
+import ./reports { combinations }
+
+with scenarios
+
+// It's sampled out of reset, while the design is reading or writing.
+pub const gated: Str = embed "../example/gated.json"
+
+const reset_declaration: Str = "$var wire 1 n rst_n $end "
+
+// Each edge has the values of rst_n, rd, wr, op and b from just before it, as in "1 x H 0 200". The
+// clock rises at 5, 15, 25 and so on.
+pub fn gated_trace(edges: [Text]) -> Text {
+  more = reset_declaration + "$var wire 1 r rd $end $var wire 1 w wr $end $upscope"
+  var trace = example_trace.cut_text("#0").0.replace("$upscope", more)
+  for at, edge in edges {
+    [rst_n, rd, wr, op, b] = edge.words().list() else panic("an edge has five values")
+    trace.add("#{at * 10} 0! {rst_n}n {rd}r {wr}w b{bits(op)} \" b{bits(b)} # #{at * 10 + 5} 1!\n")
+  }
+
+  trace
+}
+
+fn bits(number: Str) -> Text { (number.to_int() else panic("it's a number")).to_radix(2, 1) }
+
+const garbage_in_reset: List<Text> = ["0 1 0 3 1", "1 0 0 1 0", "1 1 0 0 5", "1 0 1 1 200"]
+const divides_by_zero: List<Text> = ["0 1 0 3 1", "1 0 1 1 0", "1 1 0 3 1"]
+
+const unknown_enables: List<Text> = [
+  "0 x x 3 1", "x 0 0 3 1", "x 1 0 3 1", "1 x 0 3 1", "1 x H 0 1",
+]
+
+fn alu_when(sample_when: Str) -> Text {
+  example_group.replace(`"edge"`, "\"sample_when\": {sample_when}, \"edge\"")
+}
+
+// A run's status, and the counts of its first group.
+fn summary_of(run: Reply) -> Text {
+  "{run.text_at("status")} {edge_counts(run, "report.groups.0.")}"
+}
+
+fn Bench.coverage(self, query: Str = "") -> Reply { @engineer.get("{@group}/coverage{query}") }
+
+fn Bench.hit_cross_bins(self) -> List<Text> {
+  listed = @engineer.get("{@group}/cross-bins")
+  var hit = List<Text>()
+  for at, name in combinations(listed) {
+    if listed.int_at("items.{at}.hits") > 0 { hit.push(name) }
+  }
+
+  hit
+}
+
+test "edges in reset or while idle hit no bin, and only fail a run through another group" {
+  with_server(() => {
+    bench = new_bench(logged_in("admin"), gated)
+    expect summary_of(bench.run("a", gated_trace(garbage_in_reset))) == "accepted 2/2/0"
+    expect bench.hit_cross_bins() == ["add×small", "div×large"]
+    coverage = bench.coverage()
+    expect coverage.int_at("hit") == 6 and coverage.int_at("total") == 10
+    expect coverage.json_at("signals.0.bins.3") == `{"name":"reserved","kind":"illegal","hits":0}`
+
+    plain = new_group(bench.engineer, bench.project, example_group)
+    run = bench.run("b", gated_trace(garbage_in_reset))
+    expect summary_of(run) == "failed 2/2/0" and edge_counts(run, "report.groups.1.") == "4/0/0"
+    expect run.int_at("report.illegal_samples.size") == 1
+      and run.text_at("report.illegal_samples.0.group") == "alu"
+      and run.int_at("report.illegal_samples.0.time") == 5
+    expect bench.coverage().body == coverage.body
+    expect bench.engineer.get("{plain}/coverage").int_at("runs") == 0
+  })
+}
+
+test "a sampled edge fails a run, and a report has the counts whatever its status" {
+  with_server(() => {
+    bench = new_bench(logged_in("admin"), gated)
+    run = bench.run("a", gated_trace(divides_by_zero))
+    expect summary_of(run) == "failed 2/1/0" and run.int_at("report.illegal_samples.0.time") == 15
+    expect run.json_at("report.illegal_samples.0.rules") == `["div_by_zero"]`
+    expect summary_of(bench.run("b", gated_trace(unknown_enables) + "oops")) == "unreadable 1/2/2"
+  })
+}
+
+test "an edge is undecided if an unknown enable could change what becomes of it" {
+  with_server(() => {
+    bench = new_bench(logged_in("admin"), gated)
+    expect summary_of(bench.run("a", gated_trace(unknown_enables))) == "accepted 1/2/2"
+    expect bench.hit_cross_bins() == ["add×small"]
+  })
+}
+
+test "for_edges waits for a pipeline to settle, and doesn't see a glitch between edges" {
+  with_server(() => {
+    settled = gated.replace(`"top.rst_n"`, `"top.rst_n", "for_edges": 3`)
+    bench = new_bench(logged_in("admin"), settled)
+    edges = "1 1 1 0 1 1 1 1 x 1 1 1".words().map(rst_n => "{rst_n} 1 0 0 1")
+    trace = gated_trace(edges).replace("#70", each("#70", "#67 0n #68 1n #70"))
+    expect summary_of(bench.run("whole", trace)) == "accepted 4/5/3"
+
+    // Edges 3, 7, 8 and 12 are sampled, and 9 to 11 are undecided.
+    so_far = List.filled_by(12, at => {
+      edge_counts(bench.run("to {at}", gated_trace(edges[..=at])), "report.groups.0.")
+    })
+
+    expect so_far.join(" ")
+      == "0/1/0 0/2/0 1/2/0 1/3/0 1/4/0 1/5/0 2/5/0 3/5/0 3/5/1 3/5/2 3/5/3 4/5/3"
+  })
+}
+
+test "a condition's signal is unknown if it's missing, and is read just before the edge" {
+  with_server(() => {
+    (bench, trace) = (new_bench(logged_in("admin"), gated), gated_trace(garbage_in_reset))
+    run = bench.run("a", trace.replace(reset_declaration, "").replace(" 0n", "").replace(" 1n", ""))
+    expect summary_of(run) == "accepted 0/1/3"
+    expect run.json_at("report.groups.0.missing_signals") == `["top.rst_n"]`
+    expect summary_of(bench.run("b", trace.replace("#5 1!", "#5 1n 1!"))) == "accepted 2/2/0"
+  })
+}
+
+test "skipped and undecided edges add up over accepted runs" {
+  with_server(() => {
+    bench = new_bench(logged_in("admin"), gated)
+    night = bench.run("a", gated_trace(garbage_in_reset)).text_at("night")
+    skip_days(1)
+    _ = bench.run("b", gated_trace(divides_by_zero))
+    _ = bench.run("c", gated_trace(unknown_enables))
+    run = bench.run("c", gated_trace(unknown_enables)).int_at("id")
+
+    expect bench.coverage().int_at("runs") == 2 and edge_counts(bench.coverage()) == "3/4/2"
+    expect edge_counts(bench.coverage("?night={night}")) == "2/2/0"
+    expect edge_counts(bench.coverage("?run={run}")) == "1/2/2"
+    for (path, group) in [(bench.group, ""), (bench.project, "groups.0.")] {
+      for (query, after) in [("", "3/4/2"), ("?own_runs_only=true", "1/2/2")] {
+        compared = bench.engineer.get("{path}/comparison{query}")
+        expect edge_counts(compared, "{group}before.") == "2/2/0"
+        expect edge_counts(compared, "{group}after.") == after
+      }
+    }
+  })
+}
+
+test "a condition may be on one of the group's own signals, and changes no total" {
+  with_server(() => {
+    ranges = `[{"low": 0, "high": 0}, {"low": 0, "high": 0}]`
+    only_adds = alu_when(`{"all_of": [{"signal": "top.op", "ranges": ` + ranges + "}]}")
+    bench = new_bench(logged_in("admin"), only_adds)
+    expect bench.engineer.get("{bench.project}/groups").int_at("items.0.cross_bins") == 12
+    expect summary_of(bench.run("a", gated_trace(garbage_in_reset))) == "accepted 1/3/0"
+    expect bench.coverage().int_at("hit") == 3 and bench.coverage().int_at("total") == 10
+  })
+}
+
+test "empty conditions ask nothing" {
+  with_server(() => {
+    bench = new_bench(logged_in("admin"), alu_when(each("\{}", `{"all_of": [], "any_of": []}`)))
+    expect summary_of(bench.run("a", example_trace)) == "accepted 2/0/0"
+  })
+}
