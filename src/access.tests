@@ -4,6 +4,7 @@ import server/test_db
 import server/two_worlds
 import ./cover { alu }
 import ./evaluation { trace_of }
+import ./gated { gated }
 import ./main { Bench, add_engineer, id_of, logged_in, new_bench, new_group, with_server }
 
 with scenarios
@@ -26,6 +27,11 @@ fn set_up_team(name: Str) -> Customer {
 
   group = new_group(engineer, project, definition)
   _ = new_group(engineer, project, with_signal_a(name))
+  _ = new_group(
+    engineer,
+    project,
+    gated.replace("gated", "gated group of {name}").replace(`"top.rd"`, `"top.rd", "for_edges": 2`),
+  )
   run = bench.run("run of {name}", trace_of([(0, 1)])).int_at("id")
   for view in ["coverage", "cross-bins"] {
     expect engineer.get("{group}/{view}?run={run}").status() == 200

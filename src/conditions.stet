@@ -7,7 +7,10 @@ import ./signals { Ranges, SignalName, Value }
 
 pub type EdgeCount = Int where 1 <= it <= 1_000_000
 
-pub data Condition is Json { signal: SignalName, ranges: Ranges, for_edges: EdgeCount = 1 }
+// The database would refuse a NUL too, but without naming the field.
+pub type WatchedName = SignalName where not it.contains("\0"), "can't have a NUL"
+
+pub data Condition is Json { signal: WatchedName, ranges: Ranges, for_edges: EdgeCount = 1 }
 pub data SampleWhen is Json { all_of: List<Condition> = [], any_of: List<Condition> = [] }
 
 // The signals that the conditions name, in order. One may come more than once.

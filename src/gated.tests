@@ -1,7 +1,9 @@
 // Groups with conditions, from their definitions to their totals.
 import server/scenarios { Reply }
-import ./evaluation { example_group, example_trace }
-import ./main { Bench, edge_counts, logged_in, new_bench, new_group, skip_days, with_server }
+import ./evaluation { evaluate, example_group, example_trace }
+import ./main {
+  Bench, edge_counts, logged_in, new_bench, new_group, new_project, skip_days, with_server,
+}
 import ./reports { combinations }
 
 with scenarios
@@ -157,5 +159,95 @@ test "empty conditions ask nothing" {
   with_server(() => {
     bench = new_bench(logged_in("admin"), alu_when(each("\{}", `{"all_of": [], "any_of": []}`)))
     expect summary_of(bench.run("a", example_trace)) == "accepted 2/0/0"
+  })
+}
+
+test "missing signals are listed once: the clock, the group's own, all_of's and then any_of's" {
+  asked = ["any", "top.b", "all", "top.clk", "all"].map(name => "\{\"signal\": \"{name}\", {one}}")
+  group = alu_when("\{\"any_of\": [{asked[..3].join(",")}], \"all_of\": [{asked[3..].join(",")}]}")
+  expect evaluate([group], "$enddefinitions $end").groups[0].missing_signals
+    == ["top.clk", "top.op", "top.b", "all", "any"]
+}
+
+// ## Definitions
+
+const one: Str = `"ranges": [{"low": 1, "high": 1}]`
+
+fn conditions(count: Size) -> Text {
+  "[{List.filled_by(count, at => "\{\"signal\": \"top.c{at}\", {one}}").join(", ")}]"
+}
+
+fn with_condition(fields: Str) -> Text { "\{\"any_of\": [\{{fields}}]}" }
+
+test "conditions that make no sense are refused, with the field at fault" {
+  wrong: List<(Text, Text)> = [
+    (with_condition(`"signal": "a"`), ".any_of[0].ranges"),
+    (with_condition(`"signal": "a", "ranges": []`), ".any_of[0].ranges"),
+    (with_condition(`"signal": "a", "ranges": [{"low": 2, "high": 1}]`), ".any_of[0].ranges[0]"),
+    (with_condition(one), ".any_of[0].signal"),
+    (with_condition(`"signal": "", ` + one), ".any_of[0].signal"),
+    (with_condition(`"signal": "a\u0000", ` + one), ".any_of[0].signal"),
+    (with_condition(`"signal": "a", "for_edges": 0, ` + one), ".any_of[0].for_edges"),
+    (with_condition(`"signal": "a", "for_edges": 1000001, ` + one), ".any_of[0].for_edges"),
+    (with_condition(`"signal": "a", "for_edges": 1.5, ` + one), ".any_of[0].for_edges"),
+    (with_condition(`"signal": "a", "for_edges": null, ` + one), ".any_of[0].for_edges"),
+    (with_condition(`"signal": "a", "for_edge": 2, ` + one), ".any_of[0].for_edge"),
+    ("\{\"all_of\": {conditions(9)}, \"any_of\": {conditions(8)}}", ""),
+    (`{"none_of": []}`, ".none_of"),
+    (`{"all_of": null}`, ".all_of"),
+    ("null", ""),
+    ("[]", ""),
+  ]
+
+  with_server(() => {
+    ann = logged_in("admin")
+    groups = "{new_project(ann, "cpu")}/groups"
+    for (sample_when, field) in wrong {
+      reply = ann.post(groups, alu_when(sample_when))
+      expect reply.status() == 400 and reply.text_at("field") == "sample_when{field}"
+    }
+
+    expect ann.get(groups).int_at("items.size") == 0
+  })
+}
+
+test "a group is shown with its conditions, and without sample_when if it had none" {
+  with_server(() => {
+    bench =
+      new_bench(logged_in("admin"), gated.replace(`"top.wr"`, `"top.wr", "for_edges": 1000000`))
+    high = `"ranges":[{"low":1,"high":1}],"for_edges"`
+    expect bench.engineer.get(bench.group).json_at("sample_when")
+      == `{"all_of":[{"signal":"top.rst_n",`
+        + high
+        + `:1}],`
+        + `"any_of":[{"signal":"top.rd",`
+        + high
+        + `:1},{"signal":"top.wr",`
+        + high
+        + `:1000000}]}`
+
+    plain = new_group(bench.engineer, bench.project, example_group)
+    expect not bench.engineer.get(plain).contains("sample_when")
+  })
+}
+
+test "a group may have 16 conditions as well as 16 signals" {
+  signals =
+    List.filled_by(16, at => "\{\"name\": \"s{at}\", \"bins\": [\{\"name\": \"b\", {one}}]}")
+  widest = """
+    \{"name": "widest", "clock": "clk", "signals": [{signals.join(",")}],
+     "sample_when": \{"all_of": {conditions(8)}, "any_of": {conditions(8).replace("top.c", "top.d")}}}
+    """
+
+  with_server(() => {
+    ann = logged_in("admin")
+    groups = "{new_project(ann, "cpu")}/groups"
+    for (definition, cross_bins) in [
+      (widest, 1),
+      (alu_when("\{\"all_of\": {conditions(8)}, \"any_of\": {conditions(8)}}"), 12),
+    ] {
+      reply = ann.post(groups, definition)
+      expect reply.status() == 201 and reply.int_at("cross_bins") == cross_bins
+    }
   })
 }
