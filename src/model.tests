@@ -3,6 +3,7 @@
 // bits. The model is written from SPEC.md and NOTES.md, and calls none of the code.
 import json
 import random { Rng }
+import ./conditions { Condition, SampleWhen }
 import ./cover { CrossRule, Definition, SignalBins }
 import ./evaluation { GroupSummary, evaluate }
 import ./signals { Bin, Kind, Range, Value }
@@ -75,6 +76,22 @@ fn draw_rule(edit rng: Rng, name: Str, signals: [SignalBins]) -> CrossRule {
   CrossRule { name, kind: pick(edit rng, [Kind.ignored, :ignored, :illegal]), when }
 }
 
+// Its ranges may overlap. Most are wide, or few edges would be sampled.
+fn draw_condition(edit rng: Rng) -> Condition {
+  var ranges = List<Range>()
+  for _ in 0..rng.between(1, 3) {
+    low = if rng.chance(0.5) { 0 } else { rng.below(levels.size) }
+    ranges.push(Range { low: levels[low], high: levels[rng.between(low, levels.size - 1)] })
+  }
+
+  Condition { signal: pick(edit rng, names), ranges, for_edges: pick(edit rng, [1, 1, 1, 2, 3]) }
+}
+
+fn draw_conditions(edit rng: Rng) -> SampleWhen {
+  all_of = List.filled_by(rng.below(3), _ => draw_condition(edit rng))
+  SampleWhen { all_of, any_of: List.filled_by(rng.below(4), _ => draw_condition(edit rng)) }
+}
+
 fn draw_group(edit rng: Rng, name: Str) -> Definition {
   var signals = List<SignalBins>(), cross_rules = List<CrossRule>()
   for signal in rng.sample(names, rng.between(1, 3)) {
@@ -120,11 +137,14 @@ fn draw_value(edit rng: Rng, is_one_bit: Bool) -> (Value, Text) {
 }
 
 // A wire may change several times at one time, which may be written more than once.
-fn draw_trace(edit rng: Rng) -> (Text, List<Instant>) {
+fn draw_trace(edit rng: Rng, max_times: Int = 30) -> (Text, List<Instant>) {
   var trace: Text = header, history = List<Instant>(), values = Map<Text, u64>()
-  count = u64(rng.between(1, 30))
-  (start, gap) =
-    pick<(u64, u64)>(edit rng, [(0, 1), (7, 1 << 58), (u64.max_value() - count + 1, 1)])
+  count = u64(rng.between(1, max_times))
+  (start, gap) = pick<(u64, u64)>(edit rng, [
+    (0, 1),
+    (7, if count <= 64 { 1 << 58 } else { 1 << 50 }),
+    (u64.max_value() - count + 1, 1),
+  ])
   for step in 0..count {
     time = start + step * gap
     trace.add("#{time}\n")
@@ -150,17 +170,54 @@ const damages: List<Text> = ["b1", "#", "1", "$comment", "oops 0! 0!! #184467440
 // ## The model
 
 // Each has the time of an edge, and the values from before it.
-fn samples_of(group: Definition, history: [Instant]) -> List<Instant> {
+fn edges_of(group: Definition, history: [Instant]) -> List<Instant> {
   (from, to): (u64, u64) = if group.edge is :rising { (0, 1) } else { (1, 0) }
-  var samples = List<Instant>()
+  var edges = List<Instant>()
   for at in 1..history.size {
     (before, after) = (history[at - 1], history[at])
     if before.values.get(group.clock) == from and after.values.get(group.clock) == to {
-      samples.push(Instant { time: after.time, values: before.values })
+      edges.push(Instant { time: after.time, values: before.values })
     }
   }
 
-  samples
+  edges
+}
+
+// It's none if the condition is unknown at the last of these edges.
+fn is_met(condition: Condition, edges: [Instant]) -> Bool? {
+  if edges.size < condition.for_edges { return false }
+  values: List<Value> =
+    edges.last_items(condition.for_edges).map(edge => copy edge.values.get(condition.signal))
+  for value in values {
+    number = value else continue
+    if condition.ranges.all(range => number < range.low or number > range.high) { return false }
+  }
+
+  if values.has(none) { none } else { true }
+}
+
+// What becomes of the last of these edges.
+fn fate_of(group: Definition, edges: [Instant]) -> Text {
+  when = group.sample_when else return "sampled"
+  all_of = when.all_of.map(condition => is_met(condition, edges))
+  any_of = when.any_of.map(condition => is_met(condition, edges))
+  if all_of.has(false) or (any_of.size > 0 and any_of.all(met => met == false)) { return "skipped" }
+  if all_of.all(met => met == true) and (any_of.size == 0 or any_of.has(true)) { return "sampled" }
+  "undecided"
+}
+
+fn edges_that_are(fate: Str, group: Definition, history: [Instant]) -> List<Instant> {
+  edges = edges_of(group, history)
+  var found = List<Instant>()
+  for at, edge in edges {
+    if fate_of(group, edges[..=at]) == fate { found.push(edge) }
+  }
+
+  found
+}
+
+fn samples_of(group: Definition, history: [Instant]) -> List<Instant> {
+  edges_that_are("sampled", group, history)
 }
 
 fn bin_in(sample: Instant, signal: SignalBins) -> Bin? {
@@ -178,10 +235,13 @@ fn combinations(signals: [SignalBins]) -> List<List<Text?>> {
   )
 }
 
-fn counts_of(group: Definition, samples: [Instant]) -> Counts {
+fn counts_of(group: Definition, history: [Instant]) -> Counts {
+  samples = samples_of(group, history)
   hit = samples.map(sample => group.signals.map(signal => bin_name_in(sample, signal)))
   Counts {
     samples: samples.size,
+    skipped: edges_that_are("skipped", group, history).size,
+    undecided: edges_that_are("undecided", group, history).size,
     bins: List.filled_by(
       group.signals.size,
       at => group.signals[at].bins.map(bin => hit.count(bins => bins[at] == bin.name)),
@@ -221,14 +281,19 @@ fn verdict_of(groups: [Definition], history: [Instant], is_damaged: Bool) -> Ver
   illegal = groups.filter_map(group => first_illegal(group, samples_of(group, history)))
   if not illegal.is_empty() { return :failed(illegal.sorted_by(sample => sample.time)) }
   if is_damaged { return :unreadable }
-  :accepted(groups.map(group => counts_of(group, samples_of(group, history))))
+  :accepted(groups.map(group => counts_of(group, history)))
 }
 
 fn summary_of(group: Definition, history: [Instant]) -> GroupSummary {
-  lacks_one = group.clock == "top.absent" or group.signals.any(each => each.name == "top.absent")
+  lacks_one = group.clock == "top.absent"
+    or group.signals.any(each => each.name == "top.absent")
+    or (group.sample_when is some(when)
+      and (when.all_of + when.any_of).any(each => each.signal == "top.absent"))
   GroupSummary {
     name: group.name,
     samples: samples_of(group, history).size,
+    skipped: edges_that_are("skipped", group, history).size,
+    undecided: edges_that_are("undecided", group, history).size,
     missing_signals: if lacks_one { ["top.absent"] } else { [] },
   }
 }
@@ -251,9 +316,52 @@ test "drawn groups and traces agree with a plain model" (seed: u64) {
   }
 }
 
+fn draw_gated_group(edit rng: Rng, name: Str) -> Definition {
+  group = draw_group(edit rng, name)
+  if rng.chance(0.2) {
+    group
+  } else {
+    Definition { ..group, sample_when: draw_conditions(edit rng) }
+  }
+}
+
+// These traces are longer, so that a condition has several edges to look back over.
+test "drawn groups with conditions agree with the plain model" (seed: u64) {
+  var rng = random.new(seed)
+  groups = List.filled_by(rng.between(1, 3), at => draw_gated_group(edit rng, "group {at}"))
+  (trace, history) = draw_trace(edit rng, max_times: 120)
+  damage = if rng.chance(0.1) { pick(edit rng, damages) } else { "" }
+  outcome = evaluate(groups.map(group => json.encode(group)), trace + damage, rng.between(1, 100))
+  expect outcome.verdict == verdict_of(groups, history, is_damaged: damage != "")
+
+  for at, group in groups {
+    // As above, the summary says if one of these was never drawn.
+    match summary_of(group, history) {
+      mixed if min(mixed.samples, min(mixed.skipped, mixed.undecided)) > 0 =>
+        expect outcome.groups[at] == mixed
+      other => expect outcome.groups[at] == other
+    }
+  }
+}
+
+test "conditions lose no edge, and never fail a run that would pass without them" (seed: u64) {
+  var rng = random.new(seed)
+  plain = draw_group(edit rng, "group")
+  gated = Definition { ..plain, sample_when: draw_conditions(edit rng) }
+  (trace, _) = draw_trace(edit rng, max_times: 120)
+  (whole, part) = (evaluate([json.encode(plain)], trace), evaluate([json.encode(gated)], trace))
+
+  GroupSummary { samples, skipped, undecided, .. } = part.groups[0]
+  expect samples + skipped + undecided == whole.groups[0].samples
+  if whole.verdict is :accepted([most]) {
+    expect part.verdict is :accepted([counts])
+      and every number, hits in counts.cross_bins { hits <= most.cross_bins[number] }
+  }
+}
+
 test "a trace has the same outcome with each L written as 0, and each H as 1" (seed: u64) {
   var rng = random.new(seed)
-  groups = List.filled_by(3, at => json.encode(draw_group(edit rng, "group {at}")))
+  groups = List.filled_by(3, at => json.encode(draw_gated_group(edit rng, "group {at}")))
   (trace, _) = draw_trace(edit rng)
 
   // No code has one of these letters. A trace that's cut short often ends inside a value.

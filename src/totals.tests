@@ -221,20 +221,41 @@ pub fn set_night(night: Int) {
 
 pub fn date_of(night: Int) -> Text { "2027-02-{20 + night}" }
 
-// Returns the runs and the samples, each bin's hits, and then each cross bin's.
+// Every second group has conditions. It skips a nop, and is undecided if b isn't small.
+fn is_gated(position: Int) -> Bool { position % 2 == 1 }
+
+fn definition_at(position: Int) -> Text {
+  plain = alu.replace("alu", "alu {position}")
+  if not is_gated(position) { return plain }
+  plain.replace(
+    `"clock"`,
+    `"sample_when": {"all_of": [{"signal": "top.op", "ranges": [{"low": 0, "high": 1}]}],`
+      + `"any_of": [{"signal": "top.b", "ranges": [{"low": 1, "high": 15}]},`
+      + `{"signal": "top.absent", "ranges": [{"low": 1, "high": 1}]}]}, "clock"`,
+  )
+}
+
+const count_names: List<Text> = ["runs", "samples", "skipped", "undecided"]
+
+// Returns those counts, each bin's hits, and then each cross bin's.
 fn shown_totals(engineer: TestClient, group: Str, night: Int) -> List<Int> {
   coverage = engineer.get("{group}/coverage?night={date_of(night)}")
   cross_bins = engineer.get("{group}/cross-bins?night={date_of(night)}")
-  List.filled_by(2, at => coverage.int_at(["runs", "samples"][at]))
+  count_names.map(name => coverage.int_at(name))
     + List.filled_by(7, at => coverage.int_at("signals.{at / 4}.bins.{at % 4}.hits"))
     + List.filled_by(12, at => cross_bins.int_at("items.{at}.hits"))
 }
 
 // The same, worked out from the runs and from alu's definition.
-fn expected_totals(runs: [SentRun]) -> List<Int> {
-  samples = runs.flat_map(run => samples_in(run.trace))
+fn expected_totals(position: Int, runs: [SentRun]) -> List<Int> {
+  edges = runs.flat_map(run => samples_in(run.trace))
+  kept = edges.filter(((op, _)) => op != 2 or not is_gated(position))
+  samples = kept.filter(((_, b)) => b == 1 or not is_gated(position))
   values_of_b = [0, 1, 200]
-  List.filled_by(2, at => [runs.size, samples.size][at])
+  List.filled_by(
+    4,
+    at => [runs.size, samples.size, edges.size - kept.size, kept.size - samples.size][at],
+  )
     + List.filled_by(4, bin => samples.count(((op, _)) => op == bin))
     + List.filled_by(3, bin => samples.count(((_, b)) => b == values_of_b[bin]))
     + List.filled_by(12, at => samples.count(sample => sample == (at / 3, values_of_b[at % 3])))
@@ -275,9 +296,8 @@ fn check_totals_after(actions: [Action]) {
             }
           }
         }
-        :add_group => groups.push(
-          new_group(bench.engineer, bench.project, alu.replace("alu", "alu {groups.size}"))
-        )
+        :add_group =>
+          groups.push(new_group(bench.engineer, bench.project, definition_at(groups.size)))
         :crash => {
           kill()
           start([])
@@ -296,11 +316,11 @@ fn check_totals_after(actions: [Action]) {
       accepted = sent.filter(run => at < run.group_count and run.status() == "accepted")
       for night in -1..=4 {
         expect shown_totals(bench.engineer, group, night)
-          == expected_totals(accepted.filter(run => run.night <= night))
+          == expected_totals(at, accepted.filter(run => run.night <= night))
 
         own = bench.engineer.get("{group}/comparison?own_runs_only=true&night={date_of(night)}")
-        expect [own.int_at("after.runs"), own.int_at("after.samples")]
-          == expected_totals(accepted.filter(run => run.night == night))[..2]
+        expect count_names.map(name => own.int_at("after.{name}"))
+          == expected_totals(at, accepted.filter(run => run.night == night))[..4]
       }
     }
   })
@@ -317,6 +337,7 @@ test "each night's totals are the sum of its accepted runs and earlier ones, in 
 test "the totals are right for three runs on three nights, in every order" {
   set_time_limit(5m)
   check_totals_after([
+    :add_group,
     :upload(each(0..3), :adds),
     :upload(each(0..3), :divides),
     :upload(each(0..3), :adds),
