@@ -96,6 +96,14 @@ def group(name, bin_counts, rules=()):
     return {"name": name, "clock": "clk", "signals": signals, "cross_rules": list(rules)}
 
 
+def condition(signal, ranges, for_edges=1):
+    return {"signal": signal, "ranges": [{"low": low, "high": high} for low, high in ranges], "for_edges": for_edges}
+
+
+def edge_counts(reply):
+    return reply["samples"], reply["skipped"], reply["undecided"]
+
+
 HEADER = (
     "$var wire 1 c clk $end\n"
     + "".join(f"$var wire 8 {at} s{at} $end\n" for at in range(5))

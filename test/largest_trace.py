@@ -2,13 +2,15 @@
 """A trace of 1 GiB is counted once, though the server is killed while it evaluates it."""
 import time
 
-from harness import HEADER, Project, Server, cycles, group
+from harness import HEADER, Project, Server, condition, cycles, edge_counts, group
 
 MAX_TRACE_BYTES = 1 << 30
 
 with Server() as server:
     project = Project()
     group_id = project.call("POST", "/groups", group("digits", [10] * 5))["id"]
+    settled = {"all_of": [condition("s0", [(0, 9)], for_edges=1_000_000)]}
+    settled_id = project.call("POST", "/groups", {**group("settled", [10]), "sample_when": settled})["id"]
     block = cycles(100_000, prefix="@@@")
     blocks, padding = divmod(MAX_TRACE_BYTES - len(HEADER), len(block))
 
@@ -30,3 +32,4 @@ with Server() as server:
     assert coverage["cross"] == {"hit": 100_000, "total": 100_000}
     last_page = project.call("GET", f"/groups/{group_id}/cross-bins?after=98999&limit=1000")
     assert [item["hits"] for item in last_page["items"]] == [blocks] * 1000
+    assert edge_counts(project.call("GET", f"/groups/{settled_id}/coverage")) == (blocks * 100_000 - 999_999, 999_999, 0)
