@@ -95,16 +95,30 @@ pub fn Watch.truth(self) -> Truth {
 
 // ## All of a group's conditions
 
-pub fn decide(all_of: [Watch], any_of: [Watch]) -> Decision {
-  claim result == decision_of(
-    all_of.map(watch => truth_of(watch.condition, watch.seen)),
-    any_of.map(watch => truth_of(watch.condition, watch.seen)),
-  )
+spec fn truths_of(watches: [Watch]) -> [Truth] {
+  watches.map(watch => truth_of(watch.condition, watch.seen))
+}
 
-  var truth = if any_of.is_empty() { Truth.yes } else { Truth.no }
-  for watch in any_of { truth = either(truth, watch.truth()) }
-  for watch in all_of { truth = both(truth, watch.truth()) }
-  match truth {
+pub fn decide(all_of: [Watch], any_of: [Watch]) -> Decision {
+  claim result == decision_of(truths_of(all_of), truths_of(any_of))
+
+  var of_all = Truth.yes, of_any = if any_of.is_empty() { Truth.yes } else { Truth.no }
+  for at, watch in all_of {
+    invariant (of_all is :no) == truths_of(all_of)[..at].has(:no)
+    invariant (of_all is :yes) == truths_of(all_of)[..at].all(truth => truth is :yes)
+
+    of_all = both(of_all, watch.truth())
+  }
+
+  for at, watch in any_of {
+    invariant (of_any is :yes) == (any_of.is_empty() or truths_of(any_of)[..at].has(:yes))
+    invariant (of_any is :no)
+      == (not any_of.is_empty() and truths_of(any_of)[..at].all(truth => truth is :no))
+
+    of_any = either(of_any, watch.truth())
+  }
+
+  match both(of_all, of_any) {
     :yes => :sampled
     :no => :skipped
     :unknown => :undecided

@@ -1,7 +1,7 @@
 // Samples one trace for some cover groups, a chunk at a time.
 import json { Json }
 import ./cover { Group }
-import ./sampler { Sampler, decision_at, end_of_time, is_tally_of, values_before }
+import ./sampler { Sampler, count_of, decision_at, end_of_time, is_tally_of, values_before }
 import ./tally { Counts, Tally, is_illegal }
 import ./vcd { Malformed }
 import ./verdict { Verdict }
@@ -90,17 +90,30 @@ fn Evaluation.conclude(take self) -> Outcome {
       and every at, group in groups { are_counts_of(counts[at], changes, group) }
   }
 
+  // Whatever the verdict, each group's edges are counted as what they were.
+  claim result.groups.size == groups.size and every at, group in groups {
+    result.groups[at].samples == count_of(changes, group, :sampled, end_of_time)
+      and result.groups[at].skipped == count_of(changes, group, :skipped, end_of_time)
+      and result.groups[at].undecided == count_of(changes, group, :undecided, end_of_time)
+  }
+
   Evaluation { reader, sampler, malformed } = take self
   tallies = sampler.finish()
+  var summaries = List<GroupSummary>()
+  for tally in tallies { summaries.push(summarize(tally, reader)) }
   Outcome {
     verdict: verdict.decide(tallies, is_well_formed: malformed is none),
     timescale: reader.timescale,
-    groups: tallies.map(tally => summarize(tally, reader)),
+    groups: summaries,
     malformed,
   }
 }
 
 fn summarize(tally: Tally, reader: vcd.Reader) -> GroupSummary {
+  claim result.samples == tally.counts.samples
+    and result.skipped == tally.counts.skipped
+    and result.undecided == tally.counts.undecided
+
   group = tally.group
   var missing_signals = List<Text>()
   if not reader.is_declared(group.clock) { missing_signals.push(group.clock) }

@@ -25,7 +25,17 @@ pub fn RangeSet.new(ranges: [Range]) -> RangeSet {
   claim result.is_set_of(ranges)
 
   var merged = List<Range>()
-  for range in ranges.sorted_by(each => each.low) {
+  in_order = ranges.sorted_by(each => each.low)
+  for at, range in in_order {
+    invariant are_apart(merged)
+    invariant if merged.last() is some(last) {
+      every later in at..in_order.size { last.low <= in_order[later].low }
+    }
+
+    invariant every number: u64 {
+      is_in_ranges(number, merged) == is_in_ranges(number, in_order[..at])
+    }
+
     if merged.last() is some(last) and range.low <= last.high {
       merged[merged.size - 1] = Range { low: last.low, high: max(last.high, range.high) }
     } else {

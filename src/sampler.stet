@@ -54,7 +54,7 @@ pub spec fn decision_at(changes: [Change], group: Group, time: Int) -> Decision?
 }
 
 // How many of the group's edges before `end` have this decision.
-spec fn count_of(changes: [Change], group: Group, decision: Decision, end: Int) -> Int {
+pub spec fn count_of(changes: [Change], group: Group, decision: Decision, end: Int) -> Int {
   if end <= 0 { return 0 }
   count_of(changes, group, decision, end - 1)
     + if decision_at(changes, group, end - 1) == decision { 1 } else { 0 }
@@ -87,6 +87,34 @@ pub spec fn is_tally_of(tally: Tally, changes: [Change], end: Int) -> Bool {
 
 // A time is a u64, so this comes after every change.
 pub const end_of_time: i128 = 1 << 64
+
+// No edge is lost, and none is counted twice.
+pub proof fn each_edge_is_counted_once(tally: Tally, changes: [Change], end: Int) {
+  require is_tally_of(tally, changes, end)
+  claim tally.counts.samples + tally.counts.skipped + tally.counts.undecided
+    == range_list(0, end).count(time => is_edge(changes, tally.group, time))
+
+  counts_add_up(changes, tally.group, end)
+}
+
+pub proof fn no_conditions_no_edge_left_out(changes: [Change], group: Group, time: Int) {
+  require group.sample_when.all_of.is_empty() and group.sample_when.any_of.is_empty()
+  claim (decision_at(changes, group, time) == :sampled) == is_edge(changes, group, time)
+}
+
+// Garbage is never sampled, whatever `for_edges` is: not in reset, not while every enable is off,
+// and not on the strength of an unknown value.
+pub proof fn sampled_edges_are_enabled(changes: [Change], group: Group, time: u64) {
+  require decision_at(changes, group, time) == :sampled
+  claim every condition in group.sample_when.all_of { is_on(changes, condition, time) }
+  claim group.sample_when.any_of.is_empty()
+    or any condition in group.sample_when.any_of { is_on(changes, condition, time) }
+}
+
+spec fn is_on(changes: [Change], condition: Condition, time: Int) -> Bool {
+  value_before(changes, condition.signal, time) is some(number)
+    and any range in condition.ranges { range.low <= number <= range.high }
+}
 
 // ## The signals' values
 
@@ -260,24 +288,18 @@ pub fn Sampler.add(edit self, time: u64, slot: Size, value: Value) {
   if time > @wires.time { sample_edges(edit @tallies, edit @gates, @wirings, @wires) }
   spec earlier = @wires
   @wires.set(time, slot, value)
+  spec change = Change { time, signal: @wires.names[slot], value }
   prove every at in 0..@tallies.size {
-    are_samples(@tallies[at].seen, @wires.changes, @tallies[at].group, time)
+    is_tally_of(@tallies[at], @wires.changes, time)
+      and is_gate_of(@gates[at], @tallies[at].group, @wires.names, @wires.changes, time)
   } by {
     if time > earlier.time {
-      no_change_no_edge(
-        @tallies[at].seen,
-        earlier.changes,
-        @tallies[at].group,
-        earlier.time + 1,
-        time,
-      )
+      no_change_no_edge(@tallies[at], earlier.changes, earlier.time + 1, time)
+      no_change_no_count(earlier.changes, @tallies[at].group, earlier.time + 1, time)
     }
 
-    past_is_fixed(@tallies[at].seen, earlier.changes, @tallies[at].group, Change {
-      time,
-      signal: @wires.names[slot],
-      value,
-    })
+    past_is_fixed(@tallies[at], earlier.changes, change)
+    past_values_are_fixed(earlier.changes, @tallies[at].group, change, time)
   }
 }
 
@@ -287,10 +309,8 @@ pub fn Sampler.finish(take self) -> List<Tally> {
 
   var Sampler { wires, wirings, gates, tallies } = take self
   sample_edges(edit tallies, edit gates, wirings, wires)
-  prove every tally in tallies {
-    are_samples(tally.seen, wires.changes, tally.group, end_of_time)
-  } by {
-    no_change_no_edge(tally.seen, wires.changes, tally.group, wires.time + 1, end_of_time)
+  prove every tally in tallies { is_tally_of(tally, wires.changes, end_of_time) } by {
+    no_change_no_edge(tally, wires.changes, wires.time + 1, end_of_time)
   }
 
   tallies
