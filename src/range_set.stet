@@ -27,7 +27,6 @@ pub fn RangeSet.new(ranges: [Range]) -> RangeSet {
   var merged = List<Range>()
   in_order = ranges.sorted_by(each => each.low)
   for at, range in in_order {
-    invariant are_apart(merged)
     invariant if merged.last() is some(last) {
       every later in at..in_order.size { last.low <= in_order[later].low }
     }

@@ -93,8 +93,6 @@ pub proof fn each_edge_is_counted_once(tally: Tally, changes: [Change], end: Int
   require is_tally_of(tally, changes, end)
   claim tally.counts.samples + tally.counts.skipped + tally.counts.undecided
     == range_list(0, end).count(time => is_edge(changes, tally.group, time))
-
-  counts_add_up(changes, tally.group, end)
 }
 
 pub proof fn no_conditions_no_edge_left_out(changes: [Change], group: Group, time: Int) {

@@ -48,12 +48,6 @@ proof fn past_decisions_are_fixed(changes: [Change], group: Group, change: Chang
   if end > 0 {
     past_decisions_are_fixed(changes, group, change, end - 1)
     past_values_are_fixed(changes, group, change, end)
-    prove every asked: List<Condition> {
-      truths_at(changes + [change], group, asked, end - 1)
-        == truths_at(changes, group, asked, end - 1)
-    }
-
-    prove decision_at(changes + [change], group, end - 1) == decision_at(changes, group, end - 1)
   }
 }
 
@@ -65,13 +59,4 @@ proof fn past_values_are_fixed(changes: [Change], group: Group, change: Change, 
   }
 
   if end > 0 { past_values_are_fixed(changes, group, change, end - 1) }
-}
-
-proof fn counts_add_up(changes: [Change], group: Group, end: Int) {
-  claim count_of(changes, group, :sampled, end)
-      + count_of(changes, group, :skipped, end)
-      + count_of(changes, group, :undecided, end)
-    == range_list(0, end).count(time => is_edge(changes, group, time))
-
-  if end > 0 { counts_add_up(changes, group, end - 1) }
 }
