@@ -197,11 +197,20 @@ fn Probes.new(asked: [Condition], slots: Map<Text, Size>) -> Probes {
 }
 
 fn Probes.add_edge(edit self, wires: Wires) {
+  claim @slots == old @slots and @watches.size == (old @watches).size
+  claim every at, slot in @slots {
+    @watches[at].condition == (old @watches)[at].condition
+      and @watches[at].seen == (old @watches)[at].seen + [wires.before[slot]]
+  }
+
   for at, slot in @slots { @watches[at].add(wires.before[slot]) }
 }
 
 // Every watch has to see every edge, even one that another condition has already decided.
 fn Gate.add_edge(edit self, wires: Wires) -> Decision {
+  // A group without conditions doesn't pay for them.
+  if @all_of.slots.is_empty() and @any_of.slots.is_empty() { return :sampled }
+
   @all_of.add_edge(wires)
   @any_of.add_edge(wires)
   conditions.decide(@all_of.watches, @any_of.watches)
@@ -332,7 +341,9 @@ fn sample_edge(edit tally: Tally, edit gate: Gate, wiring: Wiring, wires: Wires)
   claim is_tally_of(tally, wires.changes, wires.time + 1)
 
   if edge_between(wires.before[wiring.clock], wires.now[wiring.clock]) == tally.group.edge {
-    match gate.add_edge(wires) {
+    decision = gate.add_edge(wires)
+    prove decision_at(wires.changes, tally.group, wires.time) == decision
+    match decision {
       :sampled => tally.add(wires.time, wiring.signals.map(slot => wires.before[slot]))
       :skipped => tally.add_skipped()
       :undecided => tally.add_undecided()
