@@ -1,7 +1,7 @@
 # Notes
 
 ## Open questions
-None.
+- **Should a bin's `cross` leave out ignored and illegal cross bins?** It does. Its ticket defines `total` as all of the group's cross bins that contain the bin, and has no case with an ignored or illegal one. But SPEC.md and rule 4 keep those out of every hit and total figure, and counting them would show holes that no test should fill. So in example/alu.json, `div` has a `total` of 2 and not 3, and `nop` and `reserved` have 0/0.
 
 ## Rules that must always hold
 1. A sampled value is counted in the one bin whose ranges hold it, or in none. No two bins of a signal overlap.
@@ -13,6 +13,8 @@ None.
 7. A trace gives the same status, report and counts as it would with each `L` in its values written as 0, and each `H` as 1.
 8. However often a run is abandoned and sent again, and whatever crashes, it's added to the totals once if it ends as accepted, and otherwise not at all.
 9. Each of a group's edges is counted exactly once, as sampled, skipped or undecided, and only the sampled ones affect its bins, its cross bins and the run's verdict.
+10. A bin's `cross` comes from the same runs as the rest of its reply.
+11. The `hit` of a bin's `cross` is never more than its `total`, or than the bin's own `hits`.
 
 ## Other rules
 ### Sampling
@@ -39,6 +41,7 @@ None.
 - Illegal wins over ignored. So an illegal combination fails the run even while another of the group's signals is in an ignored bin.
 - No cross rule fires while one of the group's signals is in no bin. That sample matches no cross bin, so only a signal's own illegal bin can fail it. To watch two signals whatever a third does, give them a group of their own.
 - Ignored bins still show their hits. A group's `hit` and `total` add up its signals' bins and its cross bins.
+- A bin's `cross` counts the cross bins that contain it and are neither ignored nor illegal, so an ignored or illegal bin has 0/0. A sample in which another signal was in no bin adds to the bin's `hits`, and not to its `cross`. In a group with one signal, each bin is in one cross bin.
 - A group can't be changed. Retire it and define another, which may have the same name and starts from zero. A retired group's totals can still be read.
 - A run is sampled for the groups that were in use when its upload ended.
 
