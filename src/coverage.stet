@@ -55,6 +55,24 @@ fn figures_of(kinds: [Kind], hits: [Int]) -> Figures {
   Figures { hit, total }
 }
 
+// For each bin of each signal, returns the figures of the cross bins that contain it. As in every
+// other figure, those that are ignored or illegal are left out.
+pub fn cross_by_bin(group: Group, counts: Counts) -> List<List<Figures>> {
+  require counts.fits(group)
+
+  var figures =
+    group.signals.map(signal => List.filled(signal.bins.size, Figures { hit: 0, total: 0 }))
+  for number, kind in group.cross_kinds {
+    if kind is not :counted { continue }
+    for at, pick in cross.picks(group.signals, number) {
+      figures[at][pick].total += 1
+      if counts.cross_bins[number] > 0 { figures[at][pick].hit += 1 }
+    }
+  }
+
+  figures
+}
+
 // Returns the numbers of the cross bins that count and have no hits.
 pub fn empty_cross_bins(group: Group, counts: Counts) -> List<Int> {
   require counts.fits(group)

@@ -63,7 +63,8 @@ test "edges in reset or while idle hit no bin, and only fail a run through anoth
     expect bench.hit_cross_bins() == ["add×small", "div×large"]
     coverage = bench.coverage()
     expect coverage.int_at("hit") == 6 and coverage.int_at("total") == 10
-    expect coverage.json_at("signals.0.bins.3") == `{"name":"reserved","kind":"illegal","hits":0}`
+    expect coverage.json_at("signals.0.bins.3")
+      == `{"name":"reserved","kind":"illegal","hits":0,"cross":{"hit":0,"total":0}}`
 
     plain = new_group(bench.engineer, bench.project, example_group)
     run = bench.run("b", gated_trace(garbage_in_reset))

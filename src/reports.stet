@@ -46,7 +46,7 @@ fn load(edit tx: Tx, project: Tenant, id: Int, scope: Scope) -> (Group, Total) {
 
 // ## Figures
 
-data BinView is Json { name: Text, kind: Kind, hits: Int }
+data BinView is Json { name: Text, kind: Kind, hits: Int, cross: Figures }
 data SignalView is Json { name: Text, hit: Int, total: Int, bins: List<BinView> }
 
 data CoverageView is Json {
@@ -64,12 +64,14 @@ data CoverageView is Json {
 fn show_coverage(engineer: Engineer, edit tx: Tx, group: Int, scope: Scope) -> CoverageView {
   (found, total) = load(edit tx, engineer.project, group, scope)
   measured = coverage.measure(found, total.counts)
+  cross_by_bin = coverage.cross_by_bin(found, total.counts)
   var signals = List<SignalView>()
   for at, signal in found.signals {
     bins = List.filled_by(signal.bins.size, bin => BinView {
       name: signal.bins[bin].name,
       kind: signal.bins[bin].kind,
       hits: total.counts.bins[at][bin],
+      cross: cross_by_bin[at][bin],
     })
 
     figures = measured.signals[at]

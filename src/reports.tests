@@ -1,6 +1,6 @@
 import server/scenarios { Reply }
-import ./evaluation { trace_of }
-import ./main { logged_in, new_bench, skip_days, with_server }
+import ./evaluation { example_group, example_trace, trace_of }
+import ./main { Bench, logged_in, new_bench, skip_days, with_server }
 
 with scenarios
 
@@ -17,10 +17,14 @@ test "coverage shows each bin's hits, and figures that leave out ignored and ill
         `{"name":"alu","runs":2,"samples":5,"skipped":0,"undecided":0,`,
         `"hit":4,"total":9,"cross":{"hit":1,"total":4},"signals":[`,
         `{"name":"top.op","hit":1,"total":2,"bins":[`,
-        `{"name":"add","kind":"counted","hits":4},{"name":"div","kind":"counted","hits":0},`,
-        `{"name":"nop","kind":"ignored","hits":1},{"name":"reserved","kind":"illegal","hits":0}]},`,
-        `{"name":"top.b","hit":2,"total":3,"bins":[{"name":"zero","kind":"counted","hits":1},`,
-        `{"name":"small","kind":"counted","hits":3},{"name":"large","kind":"counted","hits":0}]}]}`,
+        `{"name":"add","kind":"counted","hits":4,"cross":{"hit":1,"total":2}},`,
+        `{"name":"div","kind":"counted","hits":0,"cross":{"hit":0,"total":2}},`,
+        `{"name":"nop","kind":"ignored","hits":1,"cross":{"hit":0,"total":0}},`,
+        `{"name":"reserved","kind":"illegal","hits":0,"cross":{"hit":0,"total":0}}]},`,
+        `{"name":"top.b","hit":2,"total":3,"bins":[`,
+        `{"name":"zero","kind":"counted","hits":1,"cross":{"hit":0,"total":0}},`,
+        `{"name":"small","kind":"counted","hits":3,"cross":{"hit":1,"total":2}},`,
+        `{"name":"large","kind":"counted","hits":0,"cross":{"hit":0,"total":2}}]}]}`,
       ].join("")
   })
 }
@@ -64,5 +68,100 @@ test "coverage can be shown for an earlier night, or for one accepted run" {
     expect bench.engineer.get("{path}?run={accepted}").int_at("samples") == 2
     expect bench.engineer.get("{path}?run={failed}").status() == 404
     expect bench.engineer.get("{path}?run={accepted}&night=2027-03-01").status() == 400
+  })
+}
+
+// ## Each bin's cross figures
+
+const op_bins: Str = """
+  \{"name": "top.op", "bins": [
+    \{"name": "add", "ranges": [\{"low": 0, "high": 0}]},
+    \{"name": "div", "ranges": [\{"low": 1, "high": 1}]}]}
+  """
+
+const b_bins: Str = """
+  \{"name": "top.b", "bins": [
+    \{"name": "zero", "ranges": [\{"low": 0, "high": 0}]},
+    \{"name": "small", "ranges": [\{"low": 1, "high": 15}]},
+    \{"name": "large", "ranges": [\{"low": 128, "high": 255}]}]}
+  """
+
+fn group_with(signals: Str) -> Text {
+  "\{\"name\": \"pair\", \"clock\": \"top.clk\", \"signals\": [{signals}]}"
+}
+
+const pair: Text = group_with("{op_bins}, {b_bins}")
+
+// Its last two samples each have a signal that's in no bin, since op is x in the last.
+fn trace_with_strays() -> Text {
+  trace_of([(0, 5), (0, 7), (0, 0), (1, 100)]) + "#40 0c bx o b11001000 b #45 1c"
+}
+
+fn bins_of(reply: Reply) -> List<BinView> {
+  json.decode<CoverageView>(reply.body).signals.flat_map(signal => copy signal.bins)
+}
+
+// Describes each bin's `cross` as "name hit/total".
+pub fn crosses(reply: Reply) -> Text {
+  bins_of(reply).map(bin => "{bin.name} {bin.cross.hit}/{bin.cross.total}").join(", ")
+}
+
+fn Bench.coverage(self, query: Str = "") -> Reply { @engineer.get("{@group}/coverage{query}") }
+
+const after_example: Str = "add 1/3, div 1/3, zero 0/2, small 1/2, large 1/2"
+const after_strays: Str = "add 2/3, div 0/3, zero 1/2, small 1/2, large 0/2"
+
+test "each bin shows how many of the cross bins that contain it were hit" {
+  with_server(() => {
+    bench = new_bench(logged_in("admin"), pair)
+    expect crosses(bench.coverage()) == "add 0/3, div 0/3, zero 0/2, small 0/2, large 0/2"
+
+    _ = bench.run("a", example_trace)
+    coverage = bench.coverage()
+    expect crosses(coverage) == after_example
+    expect coverage.int_at("hit") == 6 and coverage.int_at("total") == 11
+    expect coverage.json_at("cross") == `{"hit":2,"total":6}`
+  })
+}
+
+test "a sample with another signal in no bin adds to a bin's hits, and not to its cross" {
+  with_server(() => {
+    bench = new_bench(logged_in("admin"), pair)
+    _ = bench.run("a", trace_with_strays())
+    expect crosses(bench.coverage()) == after_strays
+    expect bins_of(bench.coverage()).map(bin => bin.hits) == [3, 1, 1, 2, 1]
+  })
+}
+
+test "a bin's cross goes by the night or the run that's asked for, even in a retired group" {
+  with_server(() => {
+    bench = new_bench(logged_in("admin"), pair)
+    night = bench.run("a", example_trace).text_at("night")
+    skip_days(1)
+    run = bench.run("b", trace_with_strays()).int_at("id")
+    if each(false, true) {
+      expect bench.engineer.post("{bench.group}/retire", "").status() == 204
+    }
+
+    expect crosses(bench.coverage()) == "add 2/3, div 1/3, zero 1/2, small 1/2, large 1/2"
+    expect crosses(bench.coverage("?night={night}")) == after_example
+    expect crosses(bench.coverage("?run={run}")) == after_strays
+  })
+}
+
+test "in a group with one signal, each bin is in one cross bin" {
+  with_server(() => {
+    bench = new_bench(logged_in("admin"), group_with(b_bins))
+    _ = bench.run("a", example_trace)
+    expect crosses(bench.coverage()) == "zero 0/1, small 1/1, large 1/1"
+  })
+}
+
+test "a bin's cross leaves out ignored and illegal cross bins, even those that were hit" {
+  with_server(() => {
+    bench = new_bench(logged_in("admin"), example_group)
+    _ = bench.run("a", trace_of([(0, 5), (1, 5), (1, 200), (2, 0), (2, 5)]))
+    expect crosses(bench.coverage())
+      == "add 1/3, div 2/2, nop 0/0, reserved 0/0, zero 0/1, small 2/2, large 1/2"
   })
 }
