@@ -140,6 +140,8 @@ test "what was saved before there were conditions shows 0 for the new counts, an
     run = bench.engineer.get("{bench.project}/runs?name=b").int_at("items.0.id")
     expect edge_counts(bench.outcome_of(run), "report.groups.0.") == "2/0/0"
     expect edge_counts(bench.engineer.get("{bench.group}/coverage?run={run}")) == "2/0/0"
+    expect bench.engineer.get("{bench.group}/coverage").json_at("signals.0.bins.0.cross")
+      == `{"hit":1,"total":2}`
     compared = bench.engineer.get("{bench.group}/comparison")
     expect edge_counts(compared, "before.") == "1/0/0"
     expect edge_counts(compared, "after.") == "3/0/0"

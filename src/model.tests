@@ -4,11 +4,13 @@
 import json
 import random { Rng }
 import ./conditions { Condition, SampleWhen }
-import ./cover { CrossRule, Definition, SignalBins }
+import ./cover { CrossRule, Definition, Group, SignalBins }
+import ./coverage { Figures }
 import ./evaluation { GroupSummary, evaluate }
 import ./signals { Bin, Kind, Range, Value }
 import ./tally { Counts }
 import ./verdict { IllegalSample, SampledValue, Verdict }
+import ./merge
 
 // top.sub.a is a wire of its own, top.alias has top.b's code, and no trace has top.absent.
 const header: Str = """
@@ -298,6 +300,27 @@ fn summary_of(group: Definition, history: [Instant]) -> GroupSummary {
   }
 }
 
+// Whether the cross bin that has the bins with these names is neither ignored nor illegal.
+fn is_counted(group: Definition, bin_names: [Text?]) -> Bool {
+  var values = List<SampledValue>()
+  for at, signal in group.signals {
+    bin = signal.bins.first_where(each => bin_names[at] == each.name) else panic("it's one of them")
+    values.push(SampledValue { signal: signal.name, value: none, bin: bin.name, kind: bin.kind })
+  }
+
+  values.all(each => each.kind == :counted)
+    and not group.cross_rules.any(rule => is_marked_by(rule, values))
+}
+
+fn crosses_of(group: Definition, samples: [Instant]) -> List<List<Figures>> {
+  hit = samples.map(sample => group.signals.map(signal => bin_name_in(sample, signal)))
+  counted = combinations(group.signals).filter(bins => is_counted(group, bins))
+  List.filled_by(group.signals.size, at => group.signals[at].bins.map(bin => {
+    containing = counted.filter(bins => bins[at] == bin.name)
+    Figures { hit: containing.count(bins => hit.has(bins)), total: containing.size }
+  }))
+}
+
 test "drawn groups and traces agree with a plain model" (seed: u64) {
   var rng = random.new(seed)
   for _ in 0..4 {
@@ -312,6 +335,27 @@ test "drawn groups and traces agree with a plain model" (seed: u64) {
       :failed(samples) => expect outcome.verdict == :failed(samples)
       :unreadable => expect outcome.verdict is :unreadable
       accepted => expect outcome.verdict == accepted
+    }
+  }
+}
+
+test "each bin's cross figures agree with the plain model, for the sum of drawn runs" (seed: u64) {
+  var rng = random.new(seed)
+  definition = draw_group(edit rng, "group")
+  group = Group(definition)
+  var total = Counts.zero(group), samples = List<Instant>()
+  for _ in 0..rng.below(4) {
+    (trace, history) = draw_trace(edit rng, max_times: 120)
+    :accepted([counts]) = evaluate([json.encode(definition)], trace).verdict else continue
+    total = merge.sum(total, counts)
+    samples.append(samples_of(definition, history))
+  }
+
+  figures = coverage.cross_by_bin(group, total)
+  expect figures == crosses_of(definition, samples)
+  for at, bins in figures {
+    for bin, shown in bins {
+      if shown.hit > 0 { expect shown.hit <= min(shown.total, total.bins[at][bin]) }
     }
   }
 }

@@ -1,4 +1,5 @@
-import server/scenarios { Reply }
+import tasks
+import server/scenarios { Reply, wait }
 import ./evaluation { example_group, example_trace, trace_of }
 import ./main { Bench, logged_in, new_bench, skip_days, with_server }
 
@@ -102,7 +103,7 @@ fn bins_of(reply: Reply) -> List<BinView> {
 }
 
 // Describes each bin's `cross` as "name hit/total".
-pub fn crosses(reply: Reply) -> Text {
+fn crosses(reply: Reply) -> Text {
   bins_of(reply).map(bin => "{bin.name} {bin.cross.hit}/{bin.cross.total}").join(", ")
 }
 
@@ -163,5 +164,29 @@ test "a bin's cross leaves out ignored and illegal cross bins, even those that w
     _ = bench.run("a", trace_of([(0, 5), (1, 5), (1, 200), (2, 0), (2, 5)]))
     expect crosses(bench.coverage())
       == "add 1/3, div 2/2, nop 0/0, reserved 0/0, zero 0/1, small 2/2, large 1/2"
+  })
+}
+
+// Each run has one sample, in a cross bin of its own, so figures from other runs wouldn't add up.
+test "a bin's cross comes from the same runs as its hits, while other runs are being added" {
+  with_server(() => {
+    bench = new_bench(logged_in("admin"), pair)
+    samples = [(0, 0), (0, 5), (0, 200), (1, 0), (1, 5), (1, 200)]
+    runs_seen = tasks.map_index(samples.size, n => {
+      expect bench.upload("run {n}", trace_of([samples[n]])).status() == 202
+      var seen = Set<Int>()
+      while not seen.has(samples.size) {
+        coverage = bench.coverage()
+        (bins, runs) = (bins_of(coverage), coverage.int_at("runs"))
+        expect bins.all(bin => bin.cross.hit == bin.hits)
+        expect bins.sum(bin => bin.cross.hit) == 2 * runs
+        seen.add(runs)
+        wait(10ms)
+      }
+
+      seen
+    })
+
+    expect runs_seen.any(seen => seen.any(runs => 0 < runs < samples.size))
   })
 }

@@ -237,13 +237,15 @@ fn definition_at(position: Int) -> Text {
 
 const count_names: List<Text> = ["runs", "samples", "skipped", "undecided"]
 
-// Returns those counts, each bin's hits, and then each cross bin's.
+// Returns those counts, each bin's hits, each cross bin's, and then the `hit` of each bin's
+// `cross`.
 fn shown_totals(engineer: TestClient, group: Str, night: Int) -> List<Int> {
   coverage = engineer.get("{group}/coverage?night={date_of(night)}")
   cross_bins = engineer.get("{group}/cross-bins?night={date_of(night)}")
   count_names.map(name => coverage.int_at(name))
     + List.filled_by(7, at => coverage.int_at("signals.{at / 4}.bins.{at % 4}.hits"))
     + List.filled_by(12, at => cross_bins.int_at("items.{at}.hits"))
+    + List.filled_by(7, at => coverage.int_at("signals.{at / 4}.bins.{at % 4}.cross.hit"))
 }
 
 // The same, worked out from the runs and from alu's definition.
@@ -252,6 +254,7 @@ fn expected_totals(position: Int, runs: [SentRun]) -> List<Int> {
   kept = edges.filter(((op, _)) => op != 2 or not is_gated(position))
   samples = kept.filter(((_, b)) => b == 1 or not is_gated(position))
   values_of_b = [0, 1, 200]
+  covered = [(0, 1), (0, 200), (1, 1), (1, 200)].filter(counted => samples.has(counted))
   List.filled_by(
     4,
     at => [runs.size, samples.size, edges.size - kept.size, kept.size - samples.size][at],
@@ -259,6 +262,8 @@ fn expected_totals(position: Int, runs: [SentRun]) -> List<Int> {
     + List.filled_by(4, bin => samples.count(((op, _)) => op == bin))
     + List.filled_by(3, bin => samples.count(((_, b)) => b == values_of_b[bin]))
     + List.filled_by(12, at => samples.count(sample => sample == (at / 3, values_of_b[at % 3])))
+    + List.filled_by(4, bin => covered.count(((op, _)) => op == bin))
+    + List.filled_by(3, bin => covered.count(((_, b)) => b == values_of_b[bin]))
 }
 
 fn check_totals_after(actions: [Action]) {

@@ -1,0 +1,36 @@
+#!/usr/bin/env python3
+"""Coverage for a group with 100,000 cross bins comes within a second, with each bin's figures."""
+import time
+
+from harness import HEADER, Project, Server, cycles, group
+
+
+def crosses(project, group_id):
+    """The quickest of several turns leaves out what else the machine was doing."""
+    turns = []
+    for _ in range(5):
+        start = time.monotonic()
+        signals = project.call("GET", f"/groups/{group_id}/coverage")["signals"]
+        turns.append(time.monotonic() - start)
+    assert min(turns) < 1, turns
+    return [[(each["cross"]["hit"], each["cross"]["total"]) for each in signal["bins"]] for signal in signals]
+
+
+with Server():
+    project = Project()
+    digits = project.call("POST", "/groups", group("digits", [10] * 5))["id"]
+
+    # It has the most signals and rules. The trace has no s5, so none of its cross bins is hit.
+    rules = [{"name": "r", "kind": "ignored", "when": {"s4": ["9"]}}] + [
+        {"name": "r", "kind": "illegal", "when": {"s4": ["9"], "s15": ["0"]}}
+    ] * 255
+    widest = project.call("POST", "/groups", group("widest", [10] * 5 + [1] * 11, rules))["id"]
+
+    # It has every combination, except those in which s0 is 9.
+    project.upload("a", [HEADER, cycles(90_000)])
+    project.wait_for_runs()
+
+    assert crosses(project, digits) == [[(10_000, 10_000)] * 9 + [(0, 10_000)]] + [[(9_000, 10_000)] * 10] * 4
+    assert crosses(project, widest) == (
+        [[(0, 9_000)] * 10] * 4 + [[(0, 10_000)] * 9 + [(0, 0)]] + [[(0, 90_000)]] * 11
+    )
