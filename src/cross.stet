@@ -60,6 +60,22 @@ pub proof fn no_combination_is_repeated(signals: [Signal], number: Int) {
   }
 }
 
+// No sample falls into two cross bins.
+pub proof fn cross_bins_never_overlap(signals: [Signal], one: Int, other: Int, sample: [Value]) {
+  require 0 <= one < cross_size(signals) and 0 <= other < cross_size(signals)
+  claim if falls_into(signals, picks_of(signals, one), sample)
+      and falls_into(signals, picks_of(signals, other), sample) {
+    one == other
+  }
+
+  no_combination_is_repeated(signals, one)
+  no_combination_is_repeated(signals, other)
+  prove if falls_into(signals, picks_of(signals, one), sample)
+      and falls_into(signals, picks_of(signals, other), sample) {
+    picks_of(signals, one) == picks_of(signals, other)
+  }
+}
+
 // Returns how many cross bins the signals have, or none if that's over the limit.
 pub fn count_bins(signals: [Signal]) -> Size? {
   claim if result is some(count) { count == cross_size(signals) and count <= max_cross_bins }

@@ -61,7 +61,28 @@ data CoverageView is Json {
   signals: List<SignalView>,
 }
 
+spec fn shows(view: CoverageView, group: Group, total: Total) -> Bool {
+  total.counts.fits(group)
+    and view.runs == total.runs
+    and view.samples == total.counts.samples
+    and coverage.are_figures_of(view.cross, group.cross_kinds, total.counts.cross_bins)
+    and view.signals.size == group.signals.size
+    and every at, signal in view.signals {
+      signal.bins.size == group.signals[at].bins.size and every bin, shown in signal.bins {
+        shown.name == group.signals[at].bins[bin].name
+          and shown.hits == total.counts.bins[at][bin]
+          and coverage.is_cross_of(shown.cross, group, total.counts, at, bin)
+      }
+    }
+}
+
 fn show_coverage(engineer: Engineer, edit tx: Tx, group: Int, scope: Scope) -> CoverageView {
+  // One load gives each bin's `cross` and the rest of the reply, so they're of the same runs.
+  claim load.calls.size <= 1
+  claim if succeeds {
+    last load(_, _, _, _) returned (found, total) and shows(result, found, total)
+  }
+
   (found, total) = load(edit tx, engineer.project, group, scope)
   measured = coverage.measure(found, total.counts)
   cross_by_bin = coverage.cross_by_bin(found, total.counts)
