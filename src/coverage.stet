@@ -201,12 +201,6 @@ pub proof fn a_run_is_within_own_hits(tally: Tally) {
     }
   } by {
     each_hit_takes_a_sample(tally.group, tally.seen, at, bin)
-    count_same(
-      range_list(0, tally.group.cross_kinds.size),
-      number => counts_for(tally.group, number, at, bin)
-        and (tally.counts.cross_bins.get(number) else 0) > 0,
-      number => is_hit_by(tally.group, tally.seen, number, at, bin),
-    )
   }
 }
 
