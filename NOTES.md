@@ -1,8 +1,5 @@
 # Notes
 
-## Open questions
-- **Should a bin's `cross` leave out ignored and illegal cross bins?** It does. Its ticket defines `total` as all of the group's cross bins that contain the bin, and has no case with an ignored or illegal one. But SPEC.md and rule 4 keep those out of every hit and total figure, and counting them would show holes that no test should fill. So in example/alu.json, `div` has a `total` of 2 and not 3, and `nop` and `reserved` have 0/0.
-
 ## Rules that must always hold
 1. A sampled value is counted in the one bin whose ranges hold it, or in none. No two bins of a signal overlap.
 2. A cross bin's count is the number of samples whose signals all fell into its bins.
