@@ -1,7 +1,8 @@
 // Traces that declare a name more than once, as when a vector is dumped in slices.
+import random { Rng }
 import ./evaluation { GroupSummary, Outcome, evaluate, example_group }
 import ./tally { Counts }
-import ./vcd
+import ./vcd { changes_in }
 
 pub const whole_op: Str = "$var wire 2 p op [1:0] $end"
 pub const whole_b: Str = "$var wire 8 a b [7:0] $end"
@@ -102,4 +103,72 @@ test "a clock is missing if it's dumped only in slices" {
   outcome = evaluate([example_group], trace.replace("! clk", "! clk [0:0]"))
   expect outcome.verdict is :accepted(_)
   expect outcome.groups == [GroupSummary { name: "alu", samples: 0, missing_signals: ["top.clk"] }]
+}
+
+// ## Any declarations, in any order
+// The model is written from NOTES.md. It lists each declaration's bits, and calls none of the code.
+
+// `bits` is none if it has no range. The value of each code is its own number.
+data Drawn { name: Text, selection: Text, bits: List<Int>?, code: Int }
+
+fn draw_declaration(edit rng: Rng) -> Drawn {
+  (left, right) = (rng.between(-1, 2), rng.between(-1, 2))
+  (selection, bits): (Text, List<Int>?) = match rng.below(10) {
+    0 => ("", none)
+    1..=3 => ("[{left}]", some([left]))
+    else => (
+      "[{left}:{right}]",
+      List.filled_by(Size((left - right).abs() + 1), n => min(left, right) + n),
+    )
+  }
+
+  Drawn { name: if rng.chance(0.8) { "v" } else { "vv" }, selection, bits, code: rng.below(4) }
+}
+
+fn includes(one: Drawn, other: Drawn) -> Bool {
+  bits = one.bits else return true
+  other.bits is some(wanted) and wanted.all(bit => bits.has(bit))
+}
+
+// The codes that are declared for the whole of a signal, such as v or v[0].
+fn codes_of(signal: Str, drawn: [Drawn]) -> List<Int> {
+  if signal.has('[') {
+    alike = drawn.filter(each => each.name + each.selection == signal)
+    return Set.of(alike.map(each => each.code)).keys()
+  }
+
+  named = drawn.filter(each => each.name == signal)
+  wholes = named.filter(each => {
+    (each.bits is none or each.selection.has(':')) and named.all(other => includes(each, other))
+  })
+
+  Set.of(wholes.map(each => each.code)).keys()
+}
+
+test "a signal is the declaration that includes every other of its name, or is missing" (
+  seed: u64,
+) {
+  var rng = random.new(seed)
+  for _ in 0..20 {
+    drawn = List.filled_by(rng.between(1, 5), _ => draw_declaration(edit rng))
+    var trace = ""
+    for each in drawn {
+      gap = if rng.chance(0.5) { " " } else { "" }
+      trace.add("$var wire 4 c{each.code} {each.name}{gap}{each.selection} $end ")
+    }
+
+    trace.add("$enddefinitions $end ")
+    for code in Set.of(drawn.map(each => each.code)) {
+      trace.add("b{code.to_radix(2, 1)} c{code} ")
+    }
+
+    names = rng.sample<Text>(["v", "vv", "v[0]", "v[-1]"], rng.between(1, 4))
+    if names.any(name => codes_of(name, drawn).size > 1) {
+      expect changes_in(trace, names) fails e
+        and e.reason == "a sampled signal's name is used for two signals"
+    } else {
+      expect changes_in(trace, names, rng.between(1, 50)).sorted()
+        == names.flat_map(name => codes_of(name, drawn).map(code => "0: {name}={code}")).sorted()
+    }
+  }
 }

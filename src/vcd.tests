@@ -23,7 +23,7 @@ fn show(time: u64, name: Str, value: Value) -> Text {
   if value is some(number) { "{time}: {name}={number}" } else { "{time}: {name}=x" }
 }
 
-fn changes_in(trace: [u8], names: [Text], chunk_size: Size = 1 << 20) -> List<Text> {
+pub fn changes_in(trace: [u8], names: [Text], chunk_size: Size = 1 << 20) -> List<Text> {
   var reader = Reader(names), changes = List<Text>()
   for chunk in trace.chunks(chunk_size) {
     reader.add(chunk, (time, slot, value) => changes.push(show(time, names[slot], value)))
