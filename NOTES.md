@@ -12,6 +12,7 @@
 9. Each of a group's edges is counted exactly once, as sampled, skipped or undecided, and only the sampled ones affect its bins, its cross bins and the run's verdict.
 10. A bin's `cross` comes from the same runs as the rest of its reply.
 11. The `hit` of a bin's `cross` is never more than its `total`, or than the bin's own `hits`.
+12. A signal's value never comes from a declaration that, as the trace itself shows, is only part of it.
 
 ## Other rules
 ### Sampling
@@ -20,7 +21,9 @@
 - VHDL's `L` is 0 and its `H` is 1, for clocks and for each bit of a value. `U`, `W`, `X`, `Z` and `-` are unknown. A letter may be in either case.
 - A rising edge is a clock going from 0 to 1 between one time and the next, and a falling edge is the reverse. A change from or to an unknown level is no edge. Nor is one between `1` and `H` or between `0` and `L`, or a glitch within one time.
 - A sample has the values from just before its edge, so it doesn't see a change at the same time.
-- A signal's name is its scopes and its own name, joined by dots, without a bit range such as `[7:0]`. A vector that's dumped a bit at a time isn't put back together: `data[3]` is a signal of its own.
+- A signal's name is its scopes and its own name, joined by dots, without a bit range such as `[7:0]`. A vector that's dumped a bit at a time isn't put back together: `data[3]` is a signal of its own, and is never `data`.
+- Where a name is declared with several ranges or single bits, its signal is the declaration that includes all the others' bits, in whatever order they come. If none does, the name is missing. That goes for clocks and conditions too.
+- A declaration with no range includes every bit, so it wins over any that has a range, even under another code. A range or an index that isn't written in numbers, such as `[N-1:0]`, is included only by that and by its own repeats.
 - `$scope module $end` opens a scope that adds nothing to its signals' names, at any depth, and its `$upscope` closes it alone. Any other `$scope` with fewer than two words is malformed.
 - Values are unsigned. One with an unknown bit, one of 2^64 or more, a real and a string are in no bin, and a report shows them as null.
 
@@ -45,7 +48,7 @@
 ### Runs
 - A run is `queued`, and then `accepted`, `failed`, `unreadable` (its trace is malformed) or `abandoned` (the server failed 20 times to evaluate it). All but `abandoned` are final.
 - Sending an abandoned run again queues it again, under the same id, with a fresh 20 tries. It's then like any run whose upload ended at that moment: it has that upload's time and night, and is sampled for the groups that are then in use. The reply is the usual 202 with the id alone. Runs are listed by id, so it keeps its place in the list.
-- A trace is malformed if it has a control character, a change to a code that no `$var` declares, or a keyword after its header that IEEE 1364 doesn't have. Declared codes are remembered in fixed memory, so with a million signals about one stray code in 80 goes unnoticed.
+- A trace is malformed if it has a control character, a change to a code that no `$var` declares, two codes for the whole of a signal that a group or its conditions name, or a keyword after its header that IEEE 1364 doesn't have. Declared codes are remembered in fixed memory, so with a million signals about one stray code in 80 goes unnoticed.
 - An illegal sample in any group fails the whole run, even if the trace is malformed further on: it's sampled as if it ended just before the damage. Times in a report are in units of its `timescale`.
 - A run's name is unique in its project, for good. Sending the same name and trace again gives the same run, and another trace under that name gets 409.
 - A run belongs to the night in which its upload ended. A night is 24 hours long, and goes by the UTC date on which it starts.

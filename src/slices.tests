@@ -105,6 +105,35 @@ test "a clock is missing if it's dumped only in slices" {
   expect outcome.groups == [GroupSummary { name: "alu", samples: 0, missing_signals: ["top.clk"] }]
 }
 
+test "only the whole signal's code has to be short, and its only one" {
+  long = "c".repeat(1_001)
+  slices =
+    each("$var wire 2 {long} v [1:0] $end", "$var wire 2 s v [1:0] $end $var wire 2 t v [0:1] $end")
+  expect changes_in("{slices} $var wire 3 w v [2:0] $end $enddefinitions $end 1w", ["v"])
+    == ["0: v=1"]
+  expect changes_in("{slices} $var wire 1 w v [2] $end $enddefinitions $end 1w", ["v"]) == []
+  expect changes_in("{slices}\n$enddefinitions $end", ["v"]) fails e and e.line == 1
+}
+
+test "a range that isn't two numbers includes only itself" {
+  (other, changes): (Text, List<Text>) = each(
+    ("1 a v [N-1:0]", ["0: v=1"]),
+    ("1 c v", ["0: v=0"]),
+    ("1 c v [N:N]", []),
+    ("1 c v [7:0]", []),
+    ("1 c v [0]", []),
+  )
+
+  header = "$var wire 1 c c $end $var wire 8 a v [N-1:0] $end $var wire {other} $end"
+  expect changes_in("{header} $enddefinitions $end 1a 0c", ["v"]) == changes
+}
+
+test "an array's word may be dumped in slices too" {
+  header = "$var reg 8 a m[0] [7:0] $end $var reg 1 c m[1] [7] $end $var reg 7 d m[1] [6:0] $end"
+  expect changes_in("{header} $enddefinitions $end 1a 1c 1d", ["m", "m[0]", "m[1]", "m[1][7]"])
+    == ["0: m[0]=1", "0: m[1][7]=1"]
+}
+
 // ## Any declarations, in any order
 // The model is written from NOTES.md. It lists each declaration's bits, and calls none of the code.
 

@@ -2,6 +2,7 @@
 // Its memory doesn't grow with the trace.
 import ./code_filter { CodeFilter }
 import ./signals { Value }
+import ./slices { Declarations, Extent, max_code_bytes }
 
 pub data Malformed { line: Int, reason: Literal }
 
@@ -9,7 +10,6 @@ pub data Malformed { line: Int, reason: Literal }
 const max_word_bytes = 1 << 20
 const max_path_bytes = 1 << 16
 const max_declaration_words = 16
-const max_code_bytes = 1_000
 
 type Declaration = scope | upscope | variable | timescale | end_definitions
 
@@ -23,9 +23,9 @@ data NamedScope { start: Size, nameless_around: Size }
 // Each wanted signal has a slot, which is its position in the list of names.
 pub type Reader {
   slots_by_name: Map<List<u8>, Size>,
-  slots_by_code: Map<List<u8>, List<Size>> = Map(),
-  codes: List<List<u8>?>,      // by slot, once the signal is declared
-  declared_codes: CodeFilter,  // of all the signals, wanted or not
+  declarations: List<Declarations>,                  // by slot
+  slots_by_code: Map<List<u8>, List<Size>> = Map(),  // once the header has ended
+  declared_codes: CodeFilter,                        // of all the signals, wanted or not
   pub readonly timescale: Text? = none,
 
   line: Int = 1,
@@ -38,14 +38,9 @@ pub type Reader {
   is_in_header: Bool = true,
   time: u64 = 0,
 }
-  // A change goes to each signal that was declared with its code, and to no other.
-  claim every code, slots in @slots_by_code {
-    every slot in slots { @codes.get(slot) == some(some(code)) }
-  }
-
-  claim every slot, declared in @codes {
-    if declared is some(code) { @slots_by_code.get(code) is some(slots) and slots.has(slot) }
-  }
+  // A change goes to each signal whose whole was declared with its code, and to no other.
+  claim if not @is_in_header { are_slots_of(@slots_by_code, @declarations) }
+  claim if not @is_in_header { @expected is not :declaration_word(_) }
 
   // Nothing that's kept from a trace can grow with it.
   claim @partial_word.size <= max_word_bytes
@@ -54,9 +49,20 @@ pub type Reader {
   claim @path.size <= max_path_bytes
   claim @scopes.size <= @path.size and every at, scope in @scopes { at <= scope.start }
   claim every code, _ in @slots_by_code { code.size <= max_code_bytes }
-  claim every declared in @codes {
-    if declared is some(code) { code.size <= max_code_bytes }
-  }
+
+spec fn are_slots_of(
+  slots_by_code: Map<List<u8>, List<Size>>,
+  declarations: [Declarations],
+) -> Bool {
+  (every code, slots in slots_by_code {
+    every slot in slots { declarations.get(slot)?.whole == some(:code(code)) }
+  })
+    and every slot, declared in declarations {
+      if declared.whole is some(:code(code)) {
+        slots_by_code.get(code) is some(slots) and slots.has(slot)
+      }
+    }
+}
 
 // Is given the time, the slot and the new value for each change of a wanted signal, in order.
 pub type OnChange = fn(u64, Size, Value)
@@ -65,11 +71,15 @@ pub type OnChange = fn(u64, Size, Value)
 pub fn Reader.new(names: [Text]) -> Reader {
   var slots_by_name = Map<List<u8>, Size>()
   for slot, name in names { slots_by_name[copy name.bytes] = slot }
-  Reader { slots_by_name, codes: List.filled(names.size, none), declared_codes: CodeFilter() }
+  Reader {
+    slots_by_name,
+    declarations: List.filled(names.size, Declarations()),
+    declared_codes: CodeFilter(),
+  }
 }
 
 pub fn Reader.is_declared(self, name: Str) -> Bool {
-  @slots_by_name.get(name.bytes) is some(slot) and @codes[slot] is not none
+  @slots_by_name.get(name.bytes) is some(slot) and @declarations[slot].whole is not none
 }
 
 // A chunk may end anywhere, even inside a word.
@@ -143,16 +153,18 @@ fn expected_after(keyword: [u8]) -> Expected? {
 
 fn Reader.read_keyword(edit self, word: [u8]) {
   // Simulators add keywords of their own to the header. Skipping one later could skip changes.
-  @expected = expected_after(word)
+  expected = expected_after(word)
     else if @is_in_header { :skipped_word } else { fail @malformed("this isn't a VCD keyword") }
 
-  if @expected is :declaration_word(_) and not @is_in_header {
+  if expected is :declaration_word(_) and not @is_in_header {
     fail @malformed("a declaration comes after $enddefinitions")
   }
+
+  @expected = expected
 }
 
 fn Reader.read_declaration_word(edit self, declaration: Declaration, word: [u8]) {
-  proved require word.size <= max_word_bytes
+  proved require word.size <= max_word_bytes and @is_in_header
 
   // A variable's code can be any word, even $end.
   is_code = declaration is :variable and @words.size == 2
@@ -173,7 +185,10 @@ fn Reader.read_declaration_word(edit self, declaration: Declaration, word: [u8])
     :variable => @declare(words)
     :timescale =>
       @timescale = timescale_of(words) else fail @malformed("the $timescale isn't a time")
-    :end_definitions => @is_in_header = false
+    :end_definitions => {
+      @slots_by_code = slots_of(@declarations)
+      @is_in_header = false
+    }
   }
 
   @expected = :command
@@ -214,6 +229,8 @@ fn Reader.close_scope(edit self) {
 }
 
 fn Reader.declare(edit self, words: [List<u8>]) {
+  proved require @is_in_header
+
   if words.size < 4 or words[1].to_u64() is none {
     fail @malformed("a $var needs a kind, a width, a code and a name")
   }
@@ -221,24 +238,40 @@ fn Reader.declare(edit self, words: [List<u8>]) {
   code = words[2]
   @declared_codes.add(code)
   reference = words[3..].join([])
-  slot = @slots_by_name.get(concat([@path, without_bit_range(reference)])) else return
-  if @codes[slot] is some(earlier) {
-    if earlier != code {
-      fail @malformed("a sampled signal's name is used for two signals")
+  match slices.selection_in(reference) {
+    none => @declare_as(reference, :all, code)
+    some(:range(vector, extent)) => @declare_as(vector, extent, code)
+    some(:bit(vector, extent)) => {
+      if @slot_of(vector) is some(slot) { @declarations[slot].widen(extent) }
+      @declare_as(reference, :all, code)
     }
-
-    return
   }
-
-  if code.size > max_code_bytes { fail @malformed("a sampled signal's code is too long") }
-  @codes[slot] = code
-  @slots_by_code.get_or_insert(code, []).push(slot)
 }
 
-// data[7:0] is the signal data, but data[3] is a signal of its own.
-fn without_bit_range(reference: [u8]) -> [u8] {
-  at = reference.find_last('[') else return reference
-  if reference.ends_with("]") and reference[at..].has(':') { reference[..at] } else { reference }
+fn Reader.slot_of(self, name: [u8]) -> Size? { @slots_by_name.get(concat([@path, name])) }
+
+fn Reader.declare_as(edit self, name: [u8], extent: Extent, code: [u8]) {
+  proved require @is_in_header
+
+  slot = @slot_of(name) else return
+  @declarations[slot].add(extent, code, @line)
+
+  // Nothing wider can come after this.
+  if extent is :all and @declarations[slot].whole is some(:refused(malformed)) { fail malformed }
+}
+
+fn slots_of(declarations: [Declarations]) -> Map<List<u8>, List<Size>> {
+  claim if succeeds { are_slots_of(result, declarations) }
+
+  var slots_by_code = Map<List<u8>, List<Size>>()
+  for slot, declared in declarations {
+    match declared.whole else continue {
+      :code(code) => slots_by_code.get_or_insert(code, []).push(slot)
+      :refused(malformed) => fail malformed
+    }
+  }
+
+  slots_by_code
 }
 
 // ## Changes
