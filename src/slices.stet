@@ -26,8 +26,17 @@ pub fn selection_in(reference: [u8]) -> Selection? {
   if right is none { :bit(vector, extent) } else { :range(vector, extent) }
 }
 
+spec fn includes(outer: Extent, inner: Extent) -> Bool {
+  if outer is :span(a) and inner is :span(b) { return a.low <= b.low and b.high <= a.high }
+  outer is :all or outer == inner
+}
+
 // The least extent that includes both.
 fn around(one: Extent, other: Extent) -> Extent {
+  claim every outer: Extent {
+    includes(outer, result) == (includes(outer, one) and includes(outer, other))
+  }
+
   if one is :span(a) and other is :span(b) {
     return :span(Span { low: min(a.low, b.low), high: max(a.high, b.high) })
   }
@@ -39,23 +48,54 @@ fn around(one: Extent, other: Extent) -> Extent {
 // ends.
 pub type Whole = code(List<u8>) | refused(Malformed)
 
+// A single bit has no code here, since it's never the signal.
+spec data Declared { extent: Extent, code: List<u8>? }
+
+spec fn includes_all(outer: Extent, seen: [Declared]) -> Bool {
+  every each in seen { includes(outer, each.extent) }
+}
+
+spec fn is_whole(one: Declared, seen: [Declared]) -> Bool {
+  one.code is not none and includes_all(one.extent, seen)
+}
+
 // The declarations of one name so far. `whole` is none unless one of them has all of `extent`.
-pub type Declarations { extent: Extent? = none, pub readonly whole: Whole? = none }
+pub type Declarations {
+  extent: Extent? = none,
+  pub readonly whole: Whole? = none,
+  seen: ProofOnly<List<Declared>> = proof_only([]),
+}
+  claim match @extent {
+    some(least) => every outer: Extent { includes(outer, least) == includes_all(outer, @seen) }
+    none => @seen.is_empty()
+  }
+
+  // A name is missing exactly when no declaration includes all the others.
+  claim (@whole is not none) == any each in @seen { is_whole(each, @seen) }
+
+  // So the signal's code is never that of a part alone, and the whole has no other.
+  claim if @whole is some(:code(code)) {
+    every each in @seen {
+      if is_whole(each, @seen) { each.code == some(code) }
+    }
+  }
+
   claim if @whole is some(:code(code)) { code.size <= max_code_bytes }
 
 pub fn Declarations.new() -> Declarations { Declarations {} }
 
-// Notes that the signal has these bits.
-pub fn Declarations.widen(edit self, extent: Extent) {
-  wider = around(@extent else extent, extent)
-  if @extent != wider {
-    @extent = wider
-    @whole = none
-  }
+pub fn Declarations.add_bit(edit self, extent: Extent) {
+  claim @seen == old @seen + [Declared { extent, code: none }]
+
+  widen(edit @extent, edit @whole, extent)
+  @seen = proof_only(@seen + [Declared { extent, code: none }])
 }
 
 pub fn Declarations.add(edit self, extent: Extent, code: [u8], line: Int) {
-  @widen(extent)
+  claim @seen == old @seen + [Declared { extent, code }]
+
+  widen(edit @extent, edit @whole, extent)
+  @seen = proof_only(@seen + [Declared { extent, code }])
   if @extent != extent { return }
   @whole = match @whole {
     none if code.size > max_code_bytes =>
@@ -64,5 +104,13 @@ pub fn Declarations.add(edit self, extent: Extent, code: [u8], line: Int) {
     some(:code(earlier)) if earlier != code =>
       :refused(Malformed { line, reason: "a sampled signal's name is used for two signals" })
     else => return
+  }
+}
+
+fn widen(edit extent: Extent?, edit whole: Whole?, more: Extent) {
+  wider = around(extent else more, more)
+  if extent != wider {
+    extent = wider
+    whole = none
   }
 }

@@ -242,7 +242,7 @@ fn Reader.declare(edit self, words: [List<u8>]) {
     none => @declare_as(reference, :all, code)
     some(:range(vector, extent)) => @declare_as(vector, extent, code)
     some(:bit(vector, extent)) => {
-      if @slot_of(vector) is some(slot) { @declarations[slot].widen(extent) }
+      if @slot_of(vector) is some(slot) { @declarations[slot].add_bit(extent) }
       @declare_as(reference, :all, code)
     }
   }
