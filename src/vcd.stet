@@ -1,12 +1,13 @@
 // Reads a value change dump (IEEE 1364) in chunks, and follows the signals that it's asked for.
 // Its memory doesn't grow with the trace.
+import ./bits { Bits }
 import ./code_filter { CodeFilter }
 import ./signals { Value }
 import ./slices { Declarations, Extent, max_code_bytes }
 
 pub data Malformed { line: Int, reason: Literal }
 
-// A vector's value is one word, with a byte for each bit.
+// A vector's value isn't kept, so it may be longer.
 const max_word_bytes = 1 << 20
 const max_path_bytes = 1 << 16
 const max_declaration_words = 16
@@ -29,7 +30,8 @@ pub type Reader {
   pub readonly timescale: Text? = none,
 
   line: Int = 1,
-  partial_word: List<u8> = [],  // the end of the last chunk
+  partial_word: List<u8> = [],   // the end of the last chunk
+  partial_vector: Bits? = none,  // in its place, if that's a vector's value
   expected: Expected = :command,
   words: List<List<u8>> = [],  // of the declaration that's being read
   path: List<u8> = [],         // of the open scopes, as in "top.alu."
@@ -87,14 +89,18 @@ pub fn Reader.add(edit self, chunk: [u8], on_change: OnChange) {
   var start = 0
   for at, byte in chunk {
     if byte > ' ' { continue }
-    if not byte.is_space() { fail @malformed("there's a control character") }
+    if not byte.is_space() {
+      // A word that's too long is refused first, as it would be if the chunk had ended here.
+      @add_to_word(chunk[start..at])
+      fail @malformed("there's a control character")
+    }
+
     @end_word(chunk[start..at], on_change)
     if byte == '\n' { @line += 1 }
     start = at + 1
   }
 
-  @check_word_size(chunk[start..])
-  @partial_word.extend(chunk[start..])
+  @add_to_word(chunk[start..])
 }
 
 pub fn Reader.finish(edit self, on_change: OnChange) {
@@ -109,7 +115,28 @@ fn Reader.check_word_size(self, rest: [u8]) {
   if @partial_word.size + rest.size > max_word_bytes { fail @malformed("a word is over 1 MiB") }
 }
 
+// If `piece` is all or part of a vector's value, this returns that value's bits so far.
+fn Reader.vector_with(self, piece: [u8]) -> Bits? {
+  if @partial_vector is some(earlier) { return earlier.followed_by(piece) }
+  is_first = @partial_word.is_empty() and @expected is :command and not @is_in_header
+  if is_first and piece is ['b' | 'B', ..] { Bits(piece[1..]) } else { none }
+}
+
+fn Reader.add_to_word(edit self, piece: [u8]) {
+  @partial_vector = @vector_with(piece)
+  if @partial_vector is none {
+    @check_word_size(piece)
+    @partial_word.extend(piece)
+  }
+}
+
 fn Reader.end_word(edit self, rest: [u8], on_change: OnChange) {
+  if @vector_with(rest) is some(vector) {
+    @partial_vector = none
+    @expected = :code_for(@value_of(vector))
+    return
+  }
+
   @check_word_size(rest)
   if not @partial_word.is_empty() {
     var word = replace(edit @partial_word, [])
@@ -286,69 +313,25 @@ fn Reader.read_change(edit self, word: [u8], on_change: OnChange) {
       if time < @time { fail @malformed("time goes backward") }
       @time = time
     }
-    'b' | 'B' => @expected = :code_for(@value_of(rest))
     'r' | 'R' | 's' | 'S' => @expected = :code_for(none)  // a real or a string
     else => {
-      value = @value_of(word[..1])
+      value = @value_of(Bits(word[..1]))
       if rest.is_empty() { fail @malformed("a value has no code") }
       @report(rest, value, on_change)
     }
   }
 }
 
-const known_bits = ascii_set("0lL1hH")
-const high_bits = ascii_set("1hH")
-const unknown_bits = ascii_set("xXzZuUwW-")
+fn Reader.value_of(self, given: Bits) -> Value {
+  claim if succeeds { bits.is_value_of(result, given.seen) }
+  claim fails == (given.seen.is_empty() or not bits.are_levels(given.seen))
 
-// The nine levels of VHDL's std_logic, which include Verilog's four.
-spec fn is_low(bit: u8) -> Bool { bit is '0' | 'L' | 'l' }
-
-spec fn is_high(bit: u8) -> Bool { bit is '1' | 'H' | 'h' }
-
-spec fn is_unknown(bit: u8) -> Bool { bit is 'U' | 'u' | 'W' | 'w' | 'X' | 'x' | 'Z' | 'z' | '-' }
-
-spec fn are_known(bits: [u8]) -> Bool {
-  every bit in bits { is_low(bit) or is_high(bit) }
-}
-
-spec fn number_in(bits: [u8]) -> Int {
-  claim result >= 0
-
-  last = bits.last() else return 0
-  2 * number_in(bits[..bits.size - 1]) + if is_high(last) { 1 } else { 0 }
-}
-
-// Any number of zeros may come first, and a number that's too large never wraps into a bin.
-spec fn is_value_of(value: Value, bits: [u8]) -> Bool {
-  if are_known(bits) and number_in(bits) < 1 << 64 {
-    value is some(number) and number == number_in(bits)
-  } else {
-    value is none
+  match given.state {
+    :empty => fail @malformed("a value has no bits")
+    :invalid => fail @malformed("this isn't a value or a time")
+    :number => given.number
+    :no_number => none
   }
-}
-
-fn Reader.value_of(self, bits: [u8]) -> Value {
-  claim if succeeds { is_value_of(result, bits) }
-  claim fails
-    == (bits.is_empty() or any bit in bits { not (is_low(bit) or is_high(bit) or is_unknown(bit)) })
-
-  if bits.is_empty() { fail @malformed("a value has no bits") }
-
-  var number: u64 = 0, is_number = true
-  for at, bit in bits {
-    invariant is_value_of(if is_number { number } else { none }, bits[..at])
-
-    if known_bits.has(bit) {
-      if number >> 63 != 0 { is_number = false }
-      number = (number <<% 1) | if high_bits.has(bit) { 1 } else { 0 }
-    } else if unknown_bits.has(bit) {
-      is_number = false
-    } else {
-      fail @malformed("this isn't a value or a time")
-    }
-  }
-
-  if is_number { number } else { none }
 }
 
 fn Reader.report(self, code: [u8], value: Value, on_change: OnChange) {

@@ -98,7 +98,7 @@ test "a malformed change is refused with its line" {
     ("\nb1", "the trace is cut short"),
     ("\n$comment", "the trace is cut short"),
     ("\n$var", "a declaration comes after $enddefinitions"),
-    ("\nb" + "0".repeat(1 << 20), "a word is over 1 MiB"),
+    ("\nr" + "0".repeat(1 << 20), "a word is over 1 MiB"),
   )
 
   expect changes_in(header + body, []) fails e and e.line == 16 and e.reason == reason

@@ -48,6 +48,10 @@ class Server:
         self.process.kill()
         self.process.wait()
 
+    def peak_bytes(self):
+        with open(f"/proc/{self.process.pid}/status") as status:
+            return next(int(line.split()[1]) << 10 for line in status if line.startswith("VmHWM:"))
+
 
 class Project:
     def __init__(self):
