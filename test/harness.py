@@ -48,6 +48,11 @@ class Server:
         self.process.kill()
         self.process.wait()
 
+    def cpu_seconds(self):
+        with open(f"/proc/{self.process.pid}/stat") as stat:
+            user, system = stat.read().rpartition(")")[2].split()[11:13]
+        return (int(user) + int(system)) / os.sysconf("SC_CLK_TCK")
+
     def peak_bytes(self):
         with open(f"/proc/{self.process.pid}/status") as status:
             return next(int(line.split()[1]) << 10 for line in status if line.startswith("VmHWM:"))
@@ -100,6 +105,10 @@ def group(name, bin_counts, rules=()):
     return {"name": name, "clock": "clk", "signals": signals, "cross_rules": list(rules)}
 
 
+def plain_group(name):
+    return group(name, [4] * 4)
+
+
 def condition(signal, ranges, for_edges=1):
     return {"signal": signal, "ranges": [{"low": low, "high": high} for low, high in ranges], "for_edges": for_edges}
 
@@ -123,3 +132,9 @@ def cycles(count, prefix=""):
         + f"#{prefix}{n:05}5\n1c\n"
         for n in range(count)
     ).encode()
+
+
+def plain_cycles(count):
+    """Each cycle gives a value to each signal of a plain group. Every 256 hit all its cross bins."""
+    values = ["".join(f"b{n >> 2 * at & 3:b} {at}\n" for at in range(4)) for n in range(256)]
+    return "".join(f"#{n}0\n0c\n{values[n % 256]}#{n}5\n1c\n" for n in range(count)).encode()
