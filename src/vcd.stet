@@ -116,7 +116,7 @@ fn Reader.check_word_size(self, rest: [u8]) {
 }
 
 // If `piece` is all or part of a vector's value, this returns that value's bits so far.
-fn Reader.vector_with(self, piece: [u8]) -> Bits? {
+inline fn Reader.vector_with(self, piece: [u8]) -> Bits? {
   if @partial_vector is some(earlier) { return earlier.followed_by(piece) }
   is_first = @partial_word.is_empty() and @expected is :command and not @is_in_header
   if is_first and piece is ['b' | 'B', ..] { Bits(piece[1..]) } else { none }
