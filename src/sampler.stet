@@ -116,33 +116,50 @@ spec fn is_on(changes: [Change], condition: Condition, time: Int) -> Bool {
 
 // ## The signals' values
 
-// Each signal that's wanted has a slot, which is its position in `names`. `before` has the values
-// as they were before anything changed at `time`.
+// A signal's latest value, the time at which it was set, and what it held before that time.
+data Wire { now: Value = none, set_at: u64? = none, before: Value = none }
+
+// Each signal that's wanted has a slot, which is its position in `names`. `changed` has the slots
+// that were set at `time`. Nothing visits the others, so a signal costs nothing while it's idle.
 type Wires {
   names: List<Text>,
   time: u64 = 0,
-  before: List<Value>,
-  now: List<Value>,
+  by_slot: List<Wire>,
+  changed: List<Size> = [],
   changes: ProofOnly<List<Change>> = proof_only([]),
 }
-  claim @before.size == @names.size and @now.size == @names.size and are_different(@names)
+  claim @by_slot.size == @names.size and are_different(@names)
   claim every change in @changes { change.time <= @time }
-  claim every slot in 0..@names.size {
-    @before[slot] == value_before(@changes, @names[slot], @time)
-      and @now[slot] == value_before(@changes, @names[slot], @time + 1)
+  claim every slot, wire in @by_slot {
+    wire.value_before(@time) == value_before(@changes, @names[slot], @time)
+      and wire.now == value_before(@changes, @names[slot], @time + 1)
   }
 
-spec fn are_different(names: [Text]) -> Bool {
-  every later in 0..names.size {
-    every earlier in 0..later { names[earlier] != names[later] }
+  claim are_different(@changed) and every slot in @changed { slot < @names.size }
+  claim every slot, wire in @by_slot {
+    (wire.set_at else 0) <= @time and @changed.has(slot) == (wire.set_at == @time)
+  }
+
+fn Wire.value_before(self, time: u64) -> Value {
+  if @set_at == time { @before } else { @now }
+}
+
+// A slot's value before anything changed at the current time.
+fn Wires.before(self, slot: Size) -> Value { @by_slot[slot].value_before(@time) }
+
+fn Wires.edge_of(self, slot: Size) -> Edge? { edge_between(@before(slot), @by_slot[slot].now) }
+
+spec fn are_different<T: Equal>(items: [T]) -> Bool {
+  every later in 0..items.size {
+    every earlier in 0..later { items[earlier] != items[later] }
   }
 }
 
 fn Wires.new(take names: List<Text>) -> Wires {
   proved require are_different(names)
 
-  unknown = List<Value>.filled(names.size, none)
-  Wires { names, before: unknown, now: unknown }
+  by_slot = List.filled(names.size, Wire {})
+  Wires { names, by_slot }
 }
 
 fn Wires.set(edit self, time: u64, slot: Size, value: Value) {
@@ -151,16 +168,25 @@ fn Wires.set(edit self, time: u64, slot: Size, value: Value) {
   claim @changes == old @changes + [Change { time, signal: @names[slot], value }]
 
   prove every each in 0..@names.size {
-    value_before(@changes, @names[each], time + 1) == @now[each]
-      and if time > @time { value_before(@changes, @names[each], time) == @now[each] }
+    value_before(@changes, @names[each], time + 1) == @by_slot[each].now
+      and if time > @time {
+        value_before(@changes, @names[each], time) == @by_slot[each].now
+      }
   }
 
   if time > @time {
-    for each, latest in @now { @before[each] = latest }
+    @changed.clear()
     @time = time
   }
 
-  @now[slot] = value
+  edit wire = @by_slot[slot]
+  if wire.set_at != time {
+    wire.before = wire.now
+    wire.set_at = time
+    @changed.push(slot)
+  }
+
+  wire.now = value
   @changes = proof_only(@changes + [Change { time, signal: @names[slot], value }])
 }
 
@@ -200,10 +226,10 @@ fn Probes.add_edge(edit self, wires: Wires) {
   claim @slots == old @slots and @watches.size == (old @watches).size
   claim every at, slot in @slots {
     @watches[at].condition == (old @watches)[at].condition
-      and @watches[at].seen == (old @watches)[at].seen + [wires.before[slot]]
+      and @watches[at].seen == (old @watches)[at].seen + [wires.before(slot)]
   }
 
-  for at, slot in @slots { @watches[at].add(wires.before[slot]) }
+  for at, slot in @slots { @watches[at].add(wires.before(slot)) }
 }
 
 // Every watch has to see every edge, even one that another condition has already decided.
@@ -227,8 +253,41 @@ spec fn is_wiring_of(wiring: Wiring, group: Group, names: [Text]) -> Bool {
     and every at, slot in wiring.signals { names.get(slot) == some(group.signals[at].name) }
 }
 
-pub type Sampler { wires: Wires, wirings: List<Wiring>, gates: List<Gate>, tallies: List<Tally> }
+// For each slot, the positions of the groups whose clock it is.
+type Clocked = List<List<Size>>
+
+spec fn is_clocked_of(clocked: Clocked, wirings: [Wiring], slot_count: Int) -> Bool {
+  clocked.size == slot_count
+    and (every at, wiring in wirings {
+      clocked.get(wiring.clock) is some(groups) and groups.has(at)
+    })
+    and every slot, groups in clocked {
+      are_different(groups) and every at in groups { wirings.get(at)?.clock == some(slot) }
+    }
+}
+
+fn clocked_of(wirings: [Wiring], slot_count: Size) -> Clocked {
+  claim is_clocked_of(result, wirings, slot_count)
+
+  var clocked = List<List<Size>>.filled(slot_count, [])
+  for at, wiring in wirings {
+    invariant is_clocked_of(clocked, wirings[..at], slot_count)
+
+    clocked[wiring.clock].push(at)
+  }
+
+  clocked
+}
+
+pub type Sampler {
+  wires: Wires,
+  wirings: List<Wiring>,
+  clocked: Clocked,
+  gates: List<Gate>,
+  tallies: List<Tally>,
+}
   claim are_sampled(@tallies, @gates, @wirings, @wires.names, @wires.changes, @wires.time)
+  claim is_clocked_of(@clocked, @wirings, @wires.names.size)
 
 spec fn are_sampled(
   tallies: [Tally],
@@ -273,7 +332,8 @@ pub fn Sampler.new(take groups: List<Group>) -> Sampler {
     tallies.push(Tally(group))
   }
 
-  Sampler { wires: Wires(names), wirings, gates, tallies }
+  clocked = clocked_of(wirings, names.size)
+  Sampler { wires: Wires(names), wirings, clocked, gates, tallies }
 }
 
 fn slots_of(names: [Text]) -> Map<Text, Size> {
@@ -292,7 +352,10 @@ pub fn Sampler.add(edit self, time: u64, slot: Size, value: Value) {
   claim identical(@groups(), (old self).groups()) and @names() == (old self).names()
   claim @changes() == (old self).changes() + [Change { time, signal: @names()[slot], value }]
 
-  if time > @wires.time { sample_edges(edit @tallies, edit @gates, @wirings, @wires) }
+  if time > @wires.time {
+    sample_edges(edit @tallies, edit @gates, @wirings, @clocked, @wires)
+  }
+
   spec earlier = @wires
   @wires.set(time, slot, value)
   spec change = Change { time, signal: @wires.names[slot], value }
@@ -314,8 +377,8 @@ pub fn Sampler.finish(take self) -> List<Tally> {
   claim identical(result.map(tally => tally.group), (old self).groups())
   claim every tally in result { is_tally_of(tally, (old self).changes(), end_of_time) }
 
-  var Sampler { wires, wirings, gates, tallies } = take self
-  sample_edges(edit tallies, edit gates, wirings, wires)
+  var Sampler { wires, wirings, clocked, gates, tallies } = take self
+  sample_edges(edit tallies, edit gates, wirings, clocked, wires)
   prove every tally in tallies { is_tally_of(tally, wires.changes, end_of_time) } by {
     no_change_no_edge(tally, wires.changes, wires.time + 1, end_of_time)
   }
@@ -323,13 +386,55 @@ pub fn Sampler.finish(take self) -> List<Tally> {
   tallies
 }
 
-// Takes the samples of the wires' current time.
-fn sample_edges(edit tallies: [Tally], edit gates: [Gate], wirings: [Wiring], wires: Wires) {
+// Takes the samples of the wires' current time. A group costs nothing unless its clock has an edge.
+fn sample_edges(
+  edit tallies: [Tally],
+  edit gates: [Gate],
+  wirings: [Wiring],
+  clocked: Clocked,
+  wires: Wires,
+) {
+  proved require is_clocked_of(clocked, wirings, wires.names.size)
   proved require are_sampled(tallies, gates, wirings, wires.names, wires.changes, wires.time)
   claim are_sampled(tallies, gates, wirings, wires.names, wires.changes, wires.time + 1)
   claim every at in 0..tallies.size { identical(tallies[at].group, (old tallies)[at].group) }
 
-  for at, wiring in wirings { sample_edge(edit tallies[at], edit gates[at], wiring, wires) }
+  for done, slot in wires.changed {
+    invariant every at in 0..tallies.size {
+      is_sampled(
+        tallies[at],
+        gates[at],
+        wires,
+        has_edge_in(wires.changed[..done], wirings[at], wires),
+      )
+    }
+
+    if wires.edge_of(slot) is none { continue }
+    spec earlier = wires.changed[..done]
+    for visited, at in clocked[slot] {
+      invariant every each in 0..tallies.size {
+        is_done = has_edge_in(earlier, wirings[each], wires) or clocked[slot][..visited].has(each)
+        is_sampled(tallies[each], gates[each], wires, is_done)
+      }
+
+      sample_edge(edit tallies[at], edit gates[at], wirings[at], wires)
+    }
+  }
+
+  prove every at in 0..tallies.size { is_sampled(tallies[at], gates[at], wires, true) } by {
+    if wires.edge_of(wirings[at].clock) is none { no_edge_no_change(tallies[at], gates[at], wires) }
+  }
+}
+
+spec fn has_edge_in(slots: [Size], wiring: Wiring, wires: Wires) -> Bool {
+  slots.has(wiring.clock) and wires.edge_of(wiring.clock) is not none
+}
+
+// Whether a group is up to date until the wires' current time, and if `is_done`, through it.
+spec fn is_sampled(tally: Tally, gate: Gate, wires: Wires, is_done: Bool) -> Bool {
+  end = wires.time + if is_done { 1 } else { 0 }
+  is_gate_of(gate, tally.group, wires.names, wires.changes, end)
+    and is_tally_of(tally, wires.changes, end)
 }
 
 fn sample_edge(edit tally: Tally, edit gate: Gate, wiring: Wiring, wires: Wires) {
@@ -340,11 +445,11 @@ fn sample_edge(edit tally: Tally, edit gate: Gate, wiring: Wiring, wires: Wires)
   claim is_gate_of(gate, tally.group, wires.names, wires.changes, wires.time + 1)
   claim is_tally_of(tally, wires.changes, wires.time + 1)
 
-  if edge_between(wires.before[wiring.clock], wires.now[wiring.clock]) == tally.group.edge {
+  if wires.edge_of(wiring.clock) == tally.group.edge {
     decision = gate.add_edge(wires)
     prove decision_at(wires.changes, tally.group, wires.time) == decision
     match decision {
-      :sampled => tally.add(wires.time, wiring.signals.map(slot => wires.before[slot]))
+      :sampled => tally.add(wires.time, wiring.signals.map(slot => wires.before(slot)))
       :skipped => tally.add_skipped()
       :undecided => tally.add_undecided()
     }

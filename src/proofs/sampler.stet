@@ -1,5 +1,12 @@
 part of sampler
 
+// A group whose clock has no edge doesn't have to be visited.
+proof fn no_edge_no_change(tally: Tally, gate: Gate, wires: Wires) {
+  require is_sampled(tally, gate, wires, false)
+    and not is_edge(wires.changes, tally.group, wires.time)
+  claim is_sampled(tally, gate, wires, true)
+}
+
 // Once the changes have ended, there are no more edges.
 proof fn no_change_no_edge(tally: Tally, changes: [Change], end: Int, later: Int) {
   require end <= later and every change in changes { change.time < end }
