@@ -92,8 +92,20 @@ class Project:
         assert status == 202, (status, reply)
         return reply["id"]
 
+    def has_queued_runs(self):
+        return bool(self.call("GET", "/runs?status=queued&limit=1")["items"])
+
     def wait_for_runs(self):
-        wait_for(lambda: not self.call("GET", "/runs?status=queued&limit=1")["items"])
+        wait_for(lambda: not self.has_queued_runs())
+
+    def seconds_to_get(self, path):
+        start = time.monotonic()
+        self.call("GET", path)
+        return time.monotonic() - start
+
+    def runs_and_samples(self):
+        compared = self.call("GET", "/comparison?night=2999-01-01")["groups"]
+        return [(each["after"]["runs"], each["after"]["samples"]) for each in compared]
 
 
 def group(name, bin_counts, rules=()):
@@ -107,6 +119,13 @@ def group(name, bin_counts, rules=()):
 
 def plain_group(name):
     return group(name, [4] * 4)
+
+
+def plain_project(group_count):
+    project = Project()
+    for number in range(group_count):
+        project.call("POST", "/groups", plain_group(f"g{number}"))
+    return project
 
 
 def condition(signal, ranges, for_edges=1):
