@@ -14,6 +14,7 @@
 11. The `hit` of a bin's `cross` is never more than its `total`, or than the bin's own `hits`.
 12. A signal's value never comes from a declaration that, as the trace itself shows, is only part of it.
 13. Reading a trace takes bounded memory, however long its values are.
+14. A run's status, report and counts don't depend on how busy the server is.
 
 ## Other rules
 ### Sampling
@@ -65,4 +66,5 @@
 - A definition has up to 64 KiB, 16 signals, 16 conditions, 256 cross rules and 100,000 cross bins. `for_edges` is from 1 to 1,000,000. A project has up to 500 groups in use, with 1,000,000 cross bins in all.
 - A trace may have 1 GiB, and its upload may take two hours. One try at evaluating it gets an hour of CPU time. The code of a signal that a group or its conditions name may have 1,000 bytes.
 - A vector's value may be as long as the trace's limit allows. Any other word may have 1 MiB, even in a comment, and a longer one makes the trace malformed.
+- Each core of a server evaluates up to four runs at once, and no more than three of one project's. So one project's long traces always leave room for another's runs, but two projects' may not, and then a third's wait for one of those to end.
 - There's no quota on traces or runs, so one runner's key can fill the database that all projects share.

@@ -51,14 +51,16 @@ pub spec fn decision_of(all_of: [Truth], any_of: [Truth]) -> Decision {
 
 // It keeps no values, but counts the edges since the last one that was outside the ranges, and
 // since the last that was unknown. So `for_edges` costs nothing. Both counts start with the trace.
+// It's copied for each turn of an evaluation, so the ranges are shared.
 pub type Watch {
-  pub readonly condition: Condition,
-  allowed: RangeSet,
+  pub readonly condition: ProofOnly<Condition>,
+  for_edges: EdgeCount,
+  allowed: Frozen<RangeSet>,
   since_outside: Int = 0,
   since_unknown: Int = 0,
   pub readonly seen: ProofOnly<List<Value>> = proof_only([]),
 }
-  claim @allowed.is_set_of(@condition.ranges)
+  claim @for_edges == @condition.for_edges and @allowed.is_set_of(@condition.ranges)
   claim is_count_since(@since_outside, @seen.map(value => is_outside(@condition, value)))
   claim is_count_since(@since_unknown, @seen.map(value => value is none))
 
@@ -73,7 +75,11 @@ spec fn is_count_since(count: Int, happened: [Bool]) -> Bool {
 pub fn Watch.new(condition: Condition) -> Watch {
   claim result.condition == condition and result.seen.is_empty()
 
-  Watch { condition, allowed: RangeSet(condition.ranges) }
+  Watch {
+    condition: proof_only(condition),
+    for_edges: condition.for_edges,
+    allowed: Frozen.of(RangeSet(condition.ranges)),
+  }
 }
 
 // Call this at each of the group's edges, with the signal's value from just before it.
@@ -89,8 +95,8 @@ pub fn Watch.add(edit self, value: Value) {
 pub fn Watch.truth(self) -> Truth {
   claim result == truth_of(@condition, @seen)
 
-  if @since_outside < @condition.for_edges { return :no }
-  if @since_unknown < @condition.for_edges { :unknown } else { :yes }
+  if @since_outside < @for_edges { return :no }
+  if @since_unknown < @for_edges { :unknown } else { :yes }
 }
 
 // ## All of a group's conditions

@@ -29,7 +29,7 @@ pub Definition is Json {
   null_is_none = false
 }
 
-const max_signals = 16
+pub const max_signals = 16
 const max_rules = 256
 const max_conditions = 16
 

@@ -69,6 +69,22 @@ pub fn definition_of(edit tx: Tx, project: owned.Tenant, group: Int) -> Definiti
   error.found(tx.find<Stored>(access.groups(project), group)).definition.value
 }
 
+// The ids have to be in order. The groups are read 50 at a time, since each may have 64 KiB.
+pub fn definitions_of(edit tx: Tx, project: owned.Tenant, ids: [Int]) -> List<Definition> {
+  var definitions = List<Definition>()
+  for some_ids in ids.chunks(50) {
+    found = tx.all<Stored>("""
+      select id, definition from {access.groups(project)}
+      where id in ({some_ids}) order by id
+      """)
+
+    if found.map(each => each.id) != some_ids { panic("they are in order, and none is deleted") }
+    for stored in take found { definitions.push(stored.definition.value) }
+  }
+
+  definitions
+}
+
 fn show_group(engineer: Engineer, edit tx: Tx, group: Int) -> Definition {
   definition_of(edit tx, engineer.project, group)
 }

@@ -15,12 +15,14 @@ import ./access
 import ./accounts
 import ./comparison
 import ./database
+import ./evaluation
 import ./groups
 import ./projects
 import ./reports
 import ./runner_keys
 import ./runs
 import ./totals
+import ./turns
 import ./uploads
 import ./worker
 
@@ -29,6 +31,9 @@ claim never uses runs.save_outcome except [worker.save]
 claim never uses totals.add_run except [worker.save]
 claim never uses totals.add_to_group except [totals.add_run]
 claim never uses totals.save except [totals.add_to_group]
+
+// A trace that's read anywhere else holds up the requests and saves on its core.
+claim never uses evaluation.Evaluation.add except [turns.add]
 
 fn add_routes(edit router: http.Router<Text>) {
   accounts.add_routes(edit router)
@@ -52,7 +57,7 @@ fn main() {
   http_config = http.Config {
     max_body: 65_536,
     staff_role: 1,
-    background_per_core: true,  // so that every core evaluates traces
+    background_per_core: true,  // so that every core loads traces and saves runs
   }
 
   // Check the settings first, since a migration can't be undone.

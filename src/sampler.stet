@@ -285,6 +285,7 @@ pub type Sampler {
   clocked: Clocked,
   gates: List<Gate>,
   tallies: List<Tally>,
+  pub readonly edges_shown: Int = 0,  // to each group, rising or falling, as a measure of work
 }
   claim are_sampled(@tallies, @gates, @wirings, @wires.names, @wires.changes, @wires.time)
   claim is_clocked_of(@clocked, @wirings, @wires.names.size)
@@ -353,7 +354,7 @@ pub fn Sampler.add(edit self, time: u64, slot: Size, value: Value) {
   claim @changes() == (old self).changes() + [Change { time, signal: @names()[slot], value }]
 
   if time > @wires.time {
-    sample_edges(edit @tallies, edit @gates, @wirings, @clocked, @wires)
+    @edges_shown += sample_edges(edit @tallies, edit @gates, @wirings, @clocked, @wires)
   }
 
   spec earlier = @wires
@@ -377,8 +378,8 @@ pub fn Sampler.finish(take self) -> List<Tally> {
   claim identical(result.map(tally => tally.group), (old self).groups())
   claim every tally in result { is_tally_of(tally, (old self).changes(), end_of_time) }
 
-  var Sampler { wires, wirings, clocked, gates, tallies } = take self
-  sample_edges(edit tallies, edit gates, wirings, clocked, wires)
+  var Sampler { wires, wirings, clocked, gates, tallies, .. } = take self
+  _ = sample_edges(edit tallies, edit gates, wirings, clocked, wires)
   prove every tally in tallies { is_tally_of(tally, wires.changes, end_of_time) } by {
     no_change_no_edge(tally, wires.changes, wires.time + 1, end_of_time)
   }
@@ -386,19 +387,21 @@ pub fn Sampler.finish(take self) -> List<Tally> {
   tallies
 }
 
-// Takes the samples of the wires' current time. A group costs nothing unless its clock has an edge.
+// Takes the samples of the wires' current time. A group costs nothing unless its clock has an edge,
+// and this returns how many have one.
 fn sample_edges(
   edit tallies: [Tally],
   edit gates: [Gate],
   wirings: [Wiring],
   clocked: Clocked,
   wires: Wires,
-) {
+) -> Int {
   proved require is_clocked_of(clocked, wirings, wires.names.size)
   proved require are_sampled(tallies, gates, wirings, wires.names, wires.changes, wires.time)
   claim are_sampled(tallies, gates, wirings, wires.names, wires.changes, wires.time + 1)
   claim every at in 0..tallies.size { identical(tallies[at].group, (old tallies)[at].group) }
 
+  var shown = 0
   for done, slot in wires.changed {
     invariant every at in 0..tallies.size {
       is_sampled(
@@ -410,6 +413,7 @@ fn sample_edges(
     }
 
     if wires.edge_of(slot) is none { continue }
+    shown += clocked[slot].size
     spec earlier = wires.changed[..done]
     for visited, at in clocked[slot] {
       invariant every each in 0..tallies.size {
@@ -424,6 +428,8 @@ fn sample_edges(
   prove every at in 0..tallies.size { is_sampled(tallies[at], gates[at], wires, true) } by {
     if wires.edge_of(wirings[at].clock) is none { no_edge_no_change(tallies[at], gates[at], wires) }
   }
+
+  shown
 }
 
 spec fn has_edge_in(slots: [Size], wiring: Wiring, wires: Wires) -> Bool {
@@ -449,7 +455,12 @@ fn sample_edge(edit tally: Tally, edit gate: Gate, wiring: Wiring, wires: Wires)
     decision = gate.add_edge(wires)
     prove decision_at(wires.changes, tally.group, wires.time) == decision
     match decision {
-      :sampled => tally.add(wires.time, wiring.signals.map(slot => wires.before(slot)))
+      :sampled => {
+        // A list would be allocated for each sample.
+        var values: [Value; cover.max_signals] = [none; cover.max_signals]
+        for at, slot in wiring.signals { values[at] = wires.before(slot) }
+        tally.add(wires.time, values[..wiring.signals.size])
+      }
       :skipped => tally.add_skipped()
       :undecided => tally.add_undecided()
     }

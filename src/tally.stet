@@ -40,8 +40,9 @@ pub fn Counts.fits(self, group: Group) -> Bool {
 // `values` has one for each of the group's signals. `time` is in the trace's own unit.
 pub data Sample { time: u64, values: List<Value> }
 
+// It's copied for each turn of an evaluation, so the group is shared.
 pub type Tally {
-  pub readonly group: Group,
+  pub readonly group: Frozen<Group>,
   pub readonly counts: Counts,
   pub readonly first_illegal: Sample? = none,
   pub readonly seen: ProofOnly<List<Sample>> = proof_only([]),
@@ -98,7 +99,7 @@ pub fn Tally.new(take group: Group) -> Tally {
   claim result.counts.skipped == 0 and result.counts.undecided == 0
 
   counts = Counts.zero(group)
-  Tally { group, counts }
+  Tally { group: Frozen.of(group), counts }
 }
 
 pub fn Tally.add(edit self, time: u64, values: [Value]) {

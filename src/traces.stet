@@ -3,12 +3,14 @@
 import codec
 import error
 import sha256 { Sha256 }
+import tasks
 import server/db { Tx }
 import server/owned { Tenant }
 import server/row
 import ./access
 
 const chunk_bytes = 256 << 10
+const chunks_per_read = 16
 
 pub const upload_time_limit = 2h
 
@@ -41,16 +43,21 @@ pub fn save(project: Tenant, source: fn() -> List<u8>? fails error.Error) -> Sav
   }
 }
 
-// Gives `add` the trace's chunks in order. No connection is held while it works on one.
+// Gives `add` the whole trace in order, several chunks at a time. The next are loaded meanwhile.
 pub fn read(project: Tenant, id: Int, add: fn([u8]) fails error.Error) {
-  chunks = access.trace_chunks(project)
-  var position = 0
-  while db.one<List<u8>>(
-    "select bytes from {chunks} where trace_id = {id} and position = {position}"
-  ) is some(chunk) {
-    add(chunk)
-    position += 1
+  var position = 0, batch = load(project, id, position)
+  while not batch.is_empty() {
+    position += batch.size
+    next = position
+    batch = tasks.all(() => add(batch.join([])), () => load(project, id, next)).1
   }
+}
+
+fn load(project: Tenant, id: Int, first: Int) -> List<List<u8>> {
+  db.all<List<u8>>("""
+    select bytes from {access.trace_chunks(project)}
+    where trace_id = {id} and position >= {first} order by position limit {chunks_per_read}
+    """)
 }
 
 pub fn keep(edit tx: Tx, project: Tenant, id: Int) {

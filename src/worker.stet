@@ -1,6 +1,5 @@
 // Evaluates uploaded runs in the background. Nothing is saved until a trace has been read to its
 // end, so after a crash any copy of the server can start it again.
-import error
 import json { Json }
 import tasks
 import time { Date }
@@ -8,12 +7,12 @@ import server/db { Tx }
 import server/jobs { Job }
 import server/jobs_sql { Queue }
 import server/owned { Tenant }
-import ./cover { Group }
-import ./evaluation { Evaluation, Outcome }
+import ./evaluation { Outcome }
 import ./groups
 import ./runs
 import ./totals
 import ./traces
+import ./turns
 
 // `groups` are those that the project had when the upload ended.
 data Work { run: Int, night: Date, trace: Int, groups: List<Int> }
@@ -53,22 +52,11 @@ pub fn run() {
   )
 }
 
-// Requests on this core get a turn after each piece of this size.
-const bytes_per_turn = 8 << 10
-
 fn evaluate(project: Tenant, work: Work) -> Outcome {
-  var evaluation = Evaluation(work.groups.map(id => {
-    Group(db.snapshot(tx => groups.definition_of(edit tx, project, id)))
-  }))
-
-  traces.read(project, work.trace, chunk => {
-    for piece in chunk.chunks(bytes_per_turn) {
-      evaluation.add(piece)
-      if not tasks.yield_now() { fail error.unavailable("the evaluation was canceled") }
-    }
-  })
-
-  evaluation.finish()
+  var evaluation =
+    turns.begin(db.snapshot(tx => groups.definitions_of(edit tx, project, work.groups)))
+  traces.read(project, work.trace, bytes => turns.add(edit evaluation, bytes))
+  evaluation.into_owned().finish()
 }
 
 // This is the transaction that ends the job, so it commits once each time that a run is queued.
