@@ -49,12 +49,35 @@ fn latest(edit tx: Tx, project: Tenant, group: Int, night: Date) -> Total? {
   stored.total()
 }
 
-fn later_than(edit tx: Tx, project: Tenant, group: Int, night: Date) -> List<Nightly> {
-  tx.all<Stored>("""
-    select night, runs, counts from {access.totals(project)}
-    where group_id = {group} and night > {night} order by night
+// The rows of one group that a run adds to: its total at the end of the run's night, and those
+// after.
+data Affected { so_far: Total? = none, later: List<Nightly> = [] }
+data OfGroup is Row { group_id: Int, stored: Stored }
+
+// Returns one for each group. Asking for each in turn would take most of a short run's time.
+fn load_affected(edit tx: Tx, project: Tenant, groups: List<Int>, night: Date) -> List<Affected> {
+  totals = access.totals(project)
+  rows = tx.all<OfGroup>("""
+    select latest.* from unnest({groups}::bigint[]) as wanted (id), lateral (
+      select group_id, night, runs, counts from {totals}
+      where group_id = wanted.id and night <= {night} order by night desc limit 1) latest
+    union all
+    select group_id, night, runs, counts from {totals}
+    where group_id = any({groups}) and night > {night}
+    order by night
     """)
-    .map(stored => Nightly { night: stored.night, total: stored.total() })
+
+  var by_group = Map<Int, Affected>()
+  for row in rows {
+    edit affected = by_group.get_or_insert(row.group_id, Affected {})
+    if row.stored.night <= night {
+      affected.so_far = row.stored.total()
+    } else {
+      affected.later.push(Nightly { night: row.stored.night, total: row.stored.total() })
+    }
+  }
+
+  groups.map(group => by_group.swap_remove(group) else Affected {})
 }
 
 // `groups` has the ids of the groups that the run was sampled for, in the same order.
@@ -67,47 +90,57 @@ pub fn add_run(
   verdict: Verdict,
 ) {
   // Otherwise two runs could each add to the totals as they were before the other.
-  claim before add_to_group(_, _, _, _, _, _) {
+  claim before load_affected(_, _, _, _) {
     any Tx.lock<auth.TenantMarker>(_, locked) returned _ { identical(locked, project) }
   }
 
-  // Each group gets its own counts, once. A run that wasn't accepted adds nothing.
-  claim before add_to_group(_, to_project, of_run, of_night, group, counts) {
+  // Each group gets its own counts, once, on top of its own rows. A run that wasn't accepted adds
+  // nothing.
+  claim before add_to_group(_, to_project, of_run, of_night, group, counts, affected) {
     identical(to_project, project)
       and of_run == run
       and of_night == night
       and verdict is :accepted(all)
       and all.get(add_to_group.calls.size) == some(counts)
       and groups.get(add_to_group.calls.size) == some(group)
+      and last load_affected(_, from_project, groups, night) returned loaded
+      and identical(from_project, project)
+      and loaded.get(add_to_group.calls.size) == some(affected)
   }
 
-  claim if succeeds and verdict is :accepted(all) {
-    add_to_group.calls.size == all.size and add_to_group never failed
-  }
+  claim if succeeds and verdict is :accepted(all) { add_to_group.calls.size == all.size }
 
   tx.lock(project)
-  for at, counts in merge.contribution(verdict) {
-    add_to_group(edit tx, project, run, night, groups[at], counts)
+  added = merge.contribution(verdict)
+  if added.is_empty() { return }
+  loaded = load_affected(edit tx, project, copy groups, night)
+  for at, counts in added {
+    add_to_group(edit tx, project, run, night, groups[at], counts, loaded[at])
   }
 }
 
-fn add_to_group(edit tx: Tx, project: Tenant, run: Int, night: Date, group: Int, counts: Counts) {
+fn add_to_group(
+  edit tx: Tx,
+  project: Tenant,
+  run: Int,
+  night: Date,
+  group: Int,
+  counts: Counts,
+  affected: Affected,
+) {
   // What's saved is what was loaded, plus this run.
   claim before save(_, _, to_group, of_run, recorded, rows) {
     to_group == group
       and of_run == run
       and recorded == counts
-      and last latest(_, _, group, night) returned so_far
-      and last later_than(_, _, group, night) returned later
-      and adds_run(rows, so_far, later, night, counts)
+      and adds_run(rows, affected.so_far, affected.later, night, counts)
   }
 
   claim save.calls.size <= 1
-  claim if succeeds { save returned _ }
+  claim save returned _
 
-  so_far = latest(edit tx, project, group, night)
-  later = later_than(edit tx, project, group, night)
-  save(edit tx, project, group, run, counts, merge.with_run(so_far, later, night, counts))
+  rows = merge.with_run(affected.so_far, affected.later, night, counts)
+  save(edit tx, project, group, run, counts, rows)
 }
 
 fn save(edit tx: Tx, project: Tenant, group: Int, run: Int, counts: Counts, rows: [Nightly]) {
