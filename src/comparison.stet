@@ -1,5 +1,7 @@
 // Compares tonight's totals with last night's, or any night's with another's.
+import error
 import json { Json }
+import tasks
 import time { Date }
 import server/db { Tx }
 import server/http
@@ -38,19 +40,15 @@ fn Wanted.nights(self, edit tx: Tx, project: Tenant) -> Nights {
   Nights { before: @against else totals.night_before(after), after, own_runs_only: @own_runs_only }
 }
 
-data Sides { group: Group, before: Total, after: Total }
-
-fn load(edit tx: Tx, project: Tenant, id: Int, nights: Nights) -> Sides {
-  group = Group(groups.definition_of(edit tx, project, id))
-  if nights.own_runs_only {
-    before = totals.during(edit tx, project, id, group, nights.before)
-    after = totals.during(edit tx, project, id, group, nights.after)
-    return Sides { group, before, after }
+// Each group's totals for the two nights.
+fn Nights.load(self, edit tx: Tx, project: Tenant, ids: [Int]) -> (List<Total?>, List<Total?>) {
+  if @own_runs_only {
+    before = totals.during(edit tx, project, ids, @before)
+    return (before, totals.during(edit tx, project, ids, @after))
   }
 
-  before = totals.through(edit tx, project, id, group, nights.before)
-  after = totals.through(edit tx, project, id, group, nights.after)
-  Sides { group, before, after }
+  before = totals.through(edit tx, project, ids, @before)
+  (before, totals.through(edit tx, project, ids, @after))
 }
 
 data Summary is Json {
@@ -86,14 +84,19 @@ data ProjectComparison is Json { groups: List<GroupSummary> }
 fn compare_project(engineer: Engineer, edit tx: Tx, wanted: Wanted) -> ProjectComparison {
   nights = wanted.nights(edit tx, engineer.project)
   var summaries = List<GroupSummary>()
-  for id in groups.in_use(edit tx, engineer.project) {
-    Sides { group, before, after } = load(edit tx, engineer.project, id, nights)
-    summaries.push(GroupSummary {
-      id,
-      name: group.name,
-      before: summarize(group, nights.before, before),
-      after: summarize(group, nights.after, after),
-    })
+  for ids in groups.in_use(edit tx, engineer.project).chunks(groups.batch_size) {
+    (before, after) = nights.load(edit tx, engineer.project, ids)
+    for at, definition in groups.definitions_of(edit tx, engineer.project, ids) {
+      group = Group(definition)
+      summaries.push(GroupSummary {
+        id: ids[at],
+        name: group.name,
+        before: summarize(group, nights.before, before[at] else totals.zero(group)),
+        after: summarize(group, nights.after, after[at] else totals.zero(group)),
+      })
+
+      if not tasks.yield_now() { fail error.unavailable("the comparison was canceled") }
+    }
   }
 
   ProjectComparison { groups: summaries }
@@ -120,7 +123,10 @@ fn compare_group(
   paging: Paging,
 ) -> GroupComparison {
   nights = wanted.nights(edit tx, engineer.project)
-  Sides { group: found, before, after } = load(edit tx, engineer.project, group, nights)
+  found = Group(groups.definition_of(edit tx, engineer.project, group))
+  (befores, afters) = nights.load(edit tx, engineer.project, [group])
+  before = befores[0] else totals.zero(found)
+  after = afters[0] else totals.zero(found)
   changed =
     coverage.changed_bins(found.cross_kinds, before.counts.cross_bins, after.counts.cross_bins)
   GroupComparison {

@@ -78,3 +78,37 @@ test "a project's night starts at the hour that it chose" {
     expect engineer.get("{project}/runs?night=2027-02-28").int_at("items.size") == 1
   })
 }
+
+test "each group is shown with its own totals, in a project of more than one batch" {
+  with_server(() => {
+    bench = new_bench(logged_in("admin"))
+    var paths: List<Text> = [bench.group]
+
+    // Those of the first round have both nights' runs, and those of the last have none.
+    for round, count in [groups.batch_size, 2, 2] {
+      for n in 0..count {
+        edge = if n % 3 == 0 { "falling" } else { "rising" }
+        definition = alu.replace(`"alu"`, "\"{round}.{n}\", \"edge\": \"{edge}\"")
+        paths.push(new_group(bench.engineer, bench.project, definition))
+      }
+
+      if round == 1 { skip_days(1) }
+      if round < 2 {
+        _ = bench.run("{round}", trace_of(List.filled(2 + round, (round, 1))))
+      }
+    }
+
+    expect bench.engineer.post("{paths.remove(1)}/retire", "").status() == 204
+    for (query, samples) in [("", [5, 3, 2, 3, 0]), ("?own_runs_only=true", [3, 2, 2, 3, 0])] {
+      project = bench.engineer.get("{bench.project}/comparison{query}")
+      expect project.int_at("groups.size") == paths.size
+      expect [0, 3, 50, 51, 52].map(at => project.int_at("groups.{at}.after.samples")) == samples
+      for at, path in paths {
+        alone = bench.engineer.get("{path}/comparison{query}")
+        for field in ["name", "before", "after"] {
+          expect project.json_at("groups.{at}.{field}") == alone.json_at(field)
+        }
+      }
+    }
+  })
+}

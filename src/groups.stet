@@ -69,10 +69,13 @@ pub fn definition_of(edit tx: Tx, project: owned.Tenant, group: Int) -> Definiti
   error.found(tx.find<Stored>(access.groups(project), group)).definition.value
 }
 
-// The ids have to be in order. The groups are read 50 at a time, since each may have 64 KiB.
+// How many groups to read in one statement. Each may have 64 KiB.
+pub const batch_size = 50
+
+// The ids have to be in order.
 pub fn definitions_of(edit tx: Tx, project: owned.Tenant, ids: [Int]) -> List<Definition> {
   var definitions = List<Definition>()
-  for some_ids in ids.chunks(50) {
+  for some_ids in ids.chunks(batch_size) {
     found = tx.all<Stored>("""
       select id, definition from {access.groups(project)}
       where id in ({some_ids}) order by id

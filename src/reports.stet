@@ -40,7 +40,7 @@ fn load(edit tx: Tx, project: Tenant, id: Int, scope: Scope) -> (Group, Total) {
   }
 
   night = scope.night else projects.current_night(edit tx, project)
-  total = totals.through(edit tx, project, id, group, night)
+  total = totals.through(edit tx, project, [id], night)[0] else totals.zero(group)
   (group, total)
 }
 

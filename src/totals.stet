@@ -1,4 +1,5 @@
-// Keeps each group's running totals in the database. merge.stet says what its rows hold.
+// Keeps each group's running totals in the database. merge.stet says what its rows hold. Many
+// groups are read at once, since a statement for each would be slow on a busy machine.
 import error
 import json
 import sql { Row }
@@ -13,6 +14,7 @@ import ./tally { Counts }
 import ./verdict { Verdict }
 
 data Stored is Row { night: Date, runs: Int, counts: json.AsText<Counts> }
+data OfGroup is Row { group_id: Int, stored: Stored }
 
 fn Stored.total(self) -> Total { Total { runs: @runs, counts: @counts.value } }
 
@@ -24,60 +26,54 @@ pub fn of_run(edit tx: Tx, project: Tenant, group: Int, run: Int) -> Total? {
   Total { runs: 1, counts: counts.value }
 }
 
-// Returns a group's totals at the end of a night. `id` is the group's.
-pub fn through(edit tx: Tx, project: Tenant, id: Int, group: Group, night: Date) -> Total {
-  latest(edit tx, project, id, night) else Total { runs: 0, counts: Counts.zero(group) }
+// Returns each group's totals at the end of a night, or none if it had no runs by then.
+pub fn through(edit tx: Tx, project: Tenant, groups: [Int], night: Date) -> List<Total?> {
+  rows = tx.all<OfGroup>("""
+    select latest.* from unnest({copy groups}::bigint[]) as wanted (id), lateral (
+      select group_id, night, runs, counts from {access.totals(project)}
+      where group_id = wanted.id and night <= {night} order by night desc limit 1) latest
+    """)
+
+  var by_group = Map.of(rows, row => (row.group_id, row.stored.total()))
+  groups.map(group => by_group.swap_remove(group))
 }
 
-// Returns the sum of one night's runs alone.
-pub fn during(edit tx: Tx, project: Tenant, id: Int, group: Group, night: Date) -> Total {
-  total = through(edit tx, project, id, group, night)
-  earlier = through(edit tx, project, id, group, night_before(night))
-  Total { runs: total.runs - earlier.runs, counts: merge.difference(total.counts, earlier.counts) }
+// The same, for one night's runs alone.
+pub fn during(edit tx: Tx, project: Tenant, groups: [Int], night: Date) -> List<Total?> {
+  var sums = through(edit tx, project, groups, night)
+  for at, earlier in through(edit tx, project, groups, night_before(night)) {
+    if sums[at] is some(total) and earlier is some(before) {
+      counts = merge.difference(total.counts, before.counts)
+      sums[at] = Total { runs: total.runs - before.runs, counts }
+    }
+  }
+
+  sums
 }
+
+pub fn zero(group: Group) -> Total { Total { runs: 0, counts: Counts.zero(group) } }
 
 pub fn night_before(night: Date) -> Date {
   night.plus_days(-1) else fail error.bad_request("that night is too long ago")
 }
 
-fn latest(edit tx: Tx, project: Tenant, group: Int, night: Date) -> Total? {
-  stored = try tx.one<Stored>("""
-    select night, runs, counts from {access.totals(project)}
-    where group_id = {group} and night <= {night} order by night desc limit 1
+// The rows of one group that a run adds to: its total at the end of the run's night, and any later.
+data Affected { so_far: Total?, later: List<Nightly> }
+
+// Returns one for each group.
+fn load_affected(edit tx: Tx, project: Tenant, groups: [Int], night: Date) -> List<Affected> {
+  so_far = through(edit tx, project, groups, night)
+  later = tx.all<OfGroup>("""
+    select group_id, night, runs, counts from {access.totals(project)}
+    where group_id in ({groups}) and night > {night} order by night
     """)
 
-  stored.total()
-}
-
-// The rows of one group that a run adds to: its total at the end of the run's night, and those
-// after.
-data Affected { so_far: Total? = none, later: List<Nightly> = [] }
-data OfGroup is Row { group_id: Int, stored: Stored }
-
-// Returns one for each group. Asking for each in turn would take most of a short run's time.
-fn load_affected(edit tx: Tx, project: Tenant, groups: List<Int>, night: Date) -> List<Affected> {
-  totals = access.totals(project)
-  rows = tx.all<OfGroup>("""
-    select latest.* from unnest({groups}::bigint[]) as wanted (id), lateral (
-      select group_id, night, runs, counts from {totals}
-      where group_id = wanted.id and night <= {night} order by night desc limit 1) latest
-    union all
-    select group_id, night, runs, counts from {totals}
-    where group_id = any({groups}) and night > {night}
-    order by night
-    """)
-
-  var by_group = Map<Int, Affected>()
-  for row in rows {
-    edit affected = by_group.get_or_insert(row.group_id, Affected {})
-    if row.stored.night <= night {
-      affected.so_far = row.stored.total()
-    } else {
-      affected.later.push(Nightly { night: row.stored.night, total: row.stored.total() })
-    }
-  }
-
-  groups.map(group => by_group.swap_remove(group) else Affected {})
+  List.filled_by(groups.size, at => Affected {
+    so_far: so_far[at],
+    later: later
+      .filter(row => row.group_id == groups[at])
+      .map(row => Nightly { night: row.stored.night, total: row.stored.total() }),
+  })
 }
 
 // `groups` has the ids of the groups that the run was sampled for, in the same order.
@@ -113,7 +109,7 @@ pub fn add_run(
   tx.lock(project)
   added = merge.contribution(verdict)
   if added.is_empty() { return }
-  loaded = load_affected(edit tx, project, copy groups, night)
+  loaded = load_affected(edit tx, project, groups, night)
   for at, counts in added {
     add_to_group(edit tx, project, run, night, groups[at], counts, loaded[at])
   }

@@ -1,5 +1,5 @@
-// Evaluates a trace on the helper threads, and not on a core that serves. A comparison waits for
-// the database a thousand times, and would queue behind the trace after each wait.
+// Evaluates a trace on the helper threads, and not on a core that serves. There, each request and
+// each run's save would queue behind the trace after every wait for the database.
 //
 // The threads are shared by all runs, so the work is done in short turns. A turn can't change what
 // it's given, so it copies the evaluation, in which large parts that never change are Frozen.
