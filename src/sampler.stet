@@ -270,11 +270,7 @@ fn clocked_of(wirings: [Wiring], slot_count: Size) -> Clocked {
   claim is_clocked_of(result, wirings, slot_count)
 
   var clocked = List<List<Size>>.filled(slot_count, [])
-  for at, wiring in wirings {
-    invariant is_clocked_of(clocked, wirings[..at], slot_count)
-
-    clocked[wiring.clock].push(at)
-  }
+  for at, wiring in wirings { clocked[wiring.clock].push(at) }
 
   clocked
 }
