@@ -9,7 +9,7 @@ import tasks
 import ./cover { Definition, Group }
 import ./evaluation { Evaluation }
 
-// A turn ends once groups have been shown this many edges, which takes a fraction of a second.
+// A turn ends once groups have been shown this many edges. For most, that takes under a second.
 const edges_per_turn = 2_000_000
 
 // That's looked at after each piece of this size.
