@@ -2,9 +2,8 @@ import server/access_test { Customer }
 import server/scenarios { Reply }
 import server/test_db
 import server/two_worlds
-import ./cover { alu }
+import ./alu { alu_named, gated, on_falling_edges, pruned }
 import ./evaluation { trace_of }
-import ./gated { gated }
 import ./main { Bench, add_engineer, id_of, logged_in, new_bench, new_group, with_server }
 
 with scenarios
@@ -12,8 +11,8 @@ with scenarios
 // The test makes up a rule's `when` with the key "a", and lists one bin there and then two. That's
 // only valid in a group that has such a signal.
 fn with_signal_a(name: Str) -> Text {
-  alu
-    .replace(`"alu"`, "\"second group of {name}\"")
+  pruned
+    .replace("pruned", "second group of {name}")
     .replace("top.op", "a")
     .replace(`["div"]`, `["div", "add"]`)
 }
@@ -21,10 +20,7 @@ fn with_signal_a(name: Str) -> Text {
 fn set_up_team(name: Str) -> Customer {
   bench = new_bench(add_engineer(name))
   Bench { engineer, runner, project, group: _ } = bench
-  definition = alu
-    .replace(`"alu"`, "\"group of {name}\", \"edge\": \"falling\"")
-    .replace("small", "small-{name}")
-
+  definition = on_falling_edges(alu_named("group of {name}")).replace("small", "small-{name}")
   group = new_group(engineer, project, definition)
   _ = new_group(engineer, project, with_signal_a(name))
   _ = new_group(
@@ -94,7 +90,7 @@ const writes: [Str] = [
 ]
 
 fn Bench.add_group_and_run(self, name: Str, trace: Str) -> Reply {
-  _ = new_group(@engineer, @project, alu.replace("alu", name))
+  _ = new_group(@engineer, @project, alu_named(name))
   @run(name, trace)
 }
 
@@ -111,7 +107,7 @@ test "nobody outside a project can tell what its groups and runs are, or how its
     )
 
     // The admin tries one of those names, in Ann's project and in their own.
-    expect bo.engineer.post("{ann.project}/groups", alu.replace("alu", "fpu")).status() == 404
+    expect bo.engineer.post("{ann.project}/groups", alu_named("fpu")).status() == 404
     _ = bo.add_group_and_run("fpu", trace_of([(1, 1)]))
   }, except: writes)
 }

@@ -1,5 +1,5 @@
 import server/scenarios { wait }
-import ./cover { alu }
+import ./alu { alu, alu_named, on_falling_edges, pruned }
 import ./evaluation { trace_of }
 import ./main { Bench, logged_in, new_bench, new_group, new_runner, skip_days, with_server }
 import ./reports { combinations }
@@ -8,7 +8,7 @@ with scenarios
 
 // The clock starts on 2027-03-01 at 09:00, so the two nights are those of 02-28 and 03-01.
 fn bench_after_two_nights() -> Bench {
-  bench = new_bench(logged_in("admin"))
+  bench = new_bench(logged_in("admin"), pruned)
   _ = bench.run("a", trace_of([(0, 1), (0, 200)]))
   skip_days(1)
   _ = bench.run("b", trace_of([(0, 1), (1, 1), (1, 1), (2, 1)]))
@@ -87,8 +87,8 @@ test "each group is shown with its own totals, in a project of more than one bat
     // Those of the first round have both nights' runs, and those of the last have none.
     for round, count in [groups.batch_size, 2, 2] {
       for n in 0..count {
-        edge = if n % 3 == 0 { "falling" } else { "rising" }
-        definition = alu.replace(`"alu"`, "\"{round}.{n}\", \"edge\": \"{edge}\"")
+        rising = alu_named("{round}.{n}")
+        definition = if n % 3 == 0 { on_falling_edges(rising) } else { rising }
         paths.push(new_group(bench.engineer, bench.project, definition))
       }
 

@@ -1,29 +1,11 @@
-// The group that most tests use. Its cross bins are op × b, in the order listed here.
-pub const alu: Str = """
-  \{"name": "alu", "clock": "top.clk",
-   "signals": [
-     \{"name": "top.op", "bins": [
-       \{"name": "add", "ranges": [\{"low": 0, "high": 0}]},
-       \{"name": "div", "ranges": [\{"low": 1, "high": 1}]},
-       \{"name": "nop", "ranges": [\{"low": 2, "high": 2}], "kind": "ignored"},
-       \{"name": "reserved", "ranges": [\{"low": 3, "high": 3}], "kind": "illegal"}]},
-     \{"name": "top.b", "bins": [
-       \{"name": "zero", "ranges": [\{"low": 0, "high": 0}]},
-       \{"name": "small", "ranges": [\{"low": 1, "high": 15}]},
-       \{"name": "large", "ranges": [\{"low": 128, "high": 255}]}]}],
-   "cross_rules": [
-     \{"name": "div_by_zero", "kind": "illegal", "when": \{"top.op": ["div"], "top.b": ["zero"]}},
-     \{"name": "add_nothing", "kind": "ignored", "when": \{"top.op": ["add"], "top.b": ["zero"]}}]}
-  """
-
-pub fn group_of(definition: Str) -> Group { Group(json.decode<Definition>(definition)) }
+import ./alu { group_of, pruned }
 
 fn kinds_of(definition: Str) -> Text {
   group_of(definition).cross_kinds.map(kind => kind.name).join(" ")
 }
 
 test "a cross bin takes its kind from its bins and from the rules" {
-  expect kinds_of(alu)
+  expect kinds_of(pruned)
     == [
       "ignored counted counted",  // add
       "illegal counted counted",  // div
@@ -33,7 +15,7 @@ test "a cross bin takes its kind from its bins and from the rules" {
 }
 
 test "a rule covers every bin of a signal that it leaves out, and illegal wins over ignored" {
-  expect kinds_of(alu.replace(`"top.op": ["div"], `, ""))
+  expect kinds_of(pruned.replace(`"top.op": ["div"], `, ""))
     == [
       "illegal counted counted",
       "illegal counted counted",
@@ -54,7 +36,7 @@ test "a definition that makes no sense is refused, with the field at fault" {
     (`"kind": "ignored", "when"`, `"kind": "counted", "when"`, "cross_rules[1].kind"),
   )
 
-  definition = json.decode<Definition>(alu.replace(right, wrong))
+  definition = json.decode<Definition>(pruned.replace(right, wrong))
   expect Group(definition) fails e and e.status == 400 and error.field_of(e) == field
 }
 

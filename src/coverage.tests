@@ -1,9 +1,10 @@
+import ./alu { pruned, tally_of }
 import ./cover { Definition, SignalBins }
 import ./signals { Bin, Range }
-import ./tally { Tally, tally_of }
+import ./tally { Tally }
 
 test "only bins that are neither ignored nor illegal are in the figures" {
-  tally = tally_of([(0, 1), (0, 1), (0, 0), (2, 200), (3, 1), (1, 0)])
+  tally = tally_of([(0, 1), (0, 1), (0, 0), (2, 200), (3, 1), (1, 0)], pruned)
   expect measure(tally.group, tally.counts) == Coverage {
     signals: [Figures { hit: 2, total: 2 }, Figures { hit: 3, total: 3 }],
     cross: Figures { hit: 1, total: 4 },
@@ -14,7 +15,7 @@ test "only bins that are neither ignored nor illegal are in the figures" {
 }
 
 test "nothing is hit before the first sample" {
-  tally = tally_of([])
+  tally = tally_of([], pruned)
   expect measure(tally.group, tally.counts).overall == Figures { hit: 0, total: 9 }
 }
 

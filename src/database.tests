@@ -3,17 +3,17 @@ import json
 import sql
 import server/scenarios
 import server/test_db
-import ./cover { alu }
+import ./alu { alu_named, pruned, tally_of }
 import ./evaluation { trace_of }
 import ./main { Bench, change_database, commit_all, edge_counts, logged_in, new_bench, with_server }
-import ./tally { Counts, tally_of }
+import ./tally { Counts }
 import ./totals { date_of, set_night }
 
 with scenarios
 
 // Run a has one sample on night 0, and run b has two on night 2.
 fn bench_with_two_nights() -> Bench {
-  bench = new_bench(logged_in("admin"))
+  bench = new_bench(logged_in("admin"), pruned)
   set_night(0)
   _ = bench.run("a", trace_of([(0, 1)]))
   set_night(2)
@@ -203,7 +203,7 @@ test "a run is added to totals that were saved before those rules" {
 test "a signal can't have a NUL in its name, but can have what looks like one" {
   with_server(() => {
     bench = new_bench(logged_in("admin"))
-    (path, odd) = ("{bench.project}/groups", alu.replace(`"alu"`, `"odd"`))
+    (path, odd) = ("{bench.project}/groups", alu_named("odd"))
     expect bench.engineer.post(path, odd.replace("top.b", `b\u0000`)).status() == 400
     expect bench.engineer.post(path, odd.replace("top.b", `b\\u0000`)).status() == 201
     expect bench.run("a", trace_of([(0, 1)])).text_at("status") == "accepted"

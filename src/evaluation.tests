@@ -1,4 +1,4 @@
-import ./cover { alu, group_of }
+import ./alu { alu, group_of, on_falling_edges, pruned }
 import ./tally { Counts }
 
 const header: Str = """
@@ -68,14 +68,13 @@ test "damage that hides an illegal sample doesn't get its run accepted" {
 
 // ## The files in example/
 
-pub const example_group: Str = embed "../example/alu.json"
 pub const example_trace: Str = embed "../example/alu.vcd"
 
 pub fn with_example_header(changes: Str) -> Text { example_trace.cut_text("#0").0 + changes }
 
 test "a clock rises from L to H, but not between 1 and H" {
   trace = with_example_header(`#0 L! bLh " bHl1 # #5 H! #10 1! #15 H!`)
-  expect evaluate([example_group], trace).verdict == :accepted([
+  expect evaluate([alu], trace).verdict == :accepted([
     Counts {
       samples: 1,
       bins: [[0, 1, 0, 0], [0, 1, 0]],
@@ -86,7 +85,7 @@ test "a clock rises from L to H, but not between 1 and H" {
 
 test "W is unknown, in a value and in a clock" {
   trace = with_example_header(`#0 0! bHW " b1 # #5 1! #10 W! #15 H!`)
-  expect evaluate([example_group], trace).verdict == :accepted([
+  expect evaluate([alu], trace).verdict == :accepted([
     Counts { samples: 1, bins: [[0, 0, 0, 0], [0, 1, 0]], cross_bins: List.filled(12, 0) },
   ])
 }
@@ -97,7 +96,7 @@ test "a scope with no name adds nothing to its signals' names" {
     example_trace.replace("$var wire 8", "$scope module $end $upscope $end $var wire 8"),
   )
 
-  outcome = evaluate([example_group], trace)
+  outcome = evaluate([alu], trace)
   expect outcome.groups == [GroupSummary { name: "alu", samples: 2, missing_signals: [] }]
   expect outcome.verdict == :accepted([
     Counts {
@@ -110,13 +109,13 @@ test "a scope with no name adds nothing to its signals' names" {
 
 test "only a module may have no name" {
   scope = each("$scope top $end", "$scope begin $end", "$scope $end")
-  outcome = evaluate([example_group], example_trace.replace("$scope module top $end", scope))
+  outcome = evaluate([alu], example_trace.replace("$scope module top $end", scope))
   expect outcome.verdict is :unreadable
     and outcome.malformed == Malformed { line: 2, reason: "a $scope needs a kind and a name" }
 }
 
 // ## A model
-// It's written from the spec and from alu's definition, and calls none of the code.
+// It's written from the spec and from pruned's definition, and calls none of the code.
 
 type Op = Int where 0 <= it <= 3
 type ChunkSize = Size where 1 <= it <= 40
@@ -184,12 +183,7 @@ test "a run agrees with a plain model" (
     }
   }
 
-  definition = if is_rising {
-    copy alu
-  } else {
-    alu.replace(`"clock"`, `"edge": "falling", "clock"`)
-  }
-
+  definition = if is_rising { copy pruned } else { on_falling_edges(pruned) }
   found = evaluate([definition], trace, chunk_size).verdict
   if samples.first_where(((_, at)) => at.op == 3 or (at.op == 1 and at.b == 0))
       is some((time, wires)) {

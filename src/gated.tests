@@ -1,15 +1,13 @@
 // Groups with conditions, from their definitions to their totals.
 import server/scenarios { Reply }
-import ./evaluation { evaluate, example_group, example_trace }
+import ./alu { alu, alu_when, gated }
+import ./evaluation { evaluate, example_trace }
 import ./main {
   Bench, edge_counts, logged_in, new_bench, new_group, new_project, skip_days, with_server,
 }
 import ./reports { combinations }
 
 with scenarios
-
-// It's sampled out of reset, while the design is reading or writing.
-pub const gated: Str = embed "../example/gated.json"
 
 const reset_declaration: Str = "$var wire 1 n rst_n $end "
 
@@ -34,10 +32,6 @@ const divides_by_zero: List<Text> = ["0 1 0 3 1", "1 0 1 1 0", "1 1 0 3 1"]
 const unknown_enables: List<Text> = [
   "0 x x 3 1", "x 0 0 3 1", "x 1 0 3 1", "1 x 0 3 1", "1 x H 0 1",
 ]
-
-fn alu_when(sample_when: Str) -> Text {
-  example_group.replace(`"edge"`, "\"sample_when\": {sample_when}, \"edge\"")
-}
 
 // A run's status, and the counts of its first group.
 fn summary_of(run: Reply) -> Text {
@@ -66,7 +60,7 @@ test "edges in reset or while idle hit no bin, and only fail a run through anoth
     expect coverage.json_at("signals.0.bins.3")
       == `{"name":"reserved","kind":"illegal","hits":0,"cross":{"hit":0,"total":0}}`
 
-    plain = new_group(bench.engineer, bench.project, example_group)
+    plain = new_group(bench.engineer, bench.project, alu)
     run = bench.run("b", gated_trace(garbage_in_reset))
     expect summary_of(run) == "failed 2/2/0" and edge_counts(run, "report.groups.1.") == "4/0/0"
     expect run.int_at("report.illegal_samples.size") == 1
@@ -227,7 +221,7 @@ test "a group is shown with its conditions, and without sample_when if it had no
         + high
         + `:1000000}]}`
 
-    plain = new_group(bench.engineer, bench.project, example_group)
+    plain = new_group(bench.engineer, bench.project, alu)
     expect not bench.engineer.get(plain).contains("sample_when")
   })
 }

@@ -1,6 +1,6 @@
 import tasks
 import server/scenarios
-import ./cover { alu }
+import ./alu { alu, pruned }
 import ./main { logged_in, new_group, new_project, with_server }
 
 with scenarios
@@ -15,8 +15,8 @@ test "a group is checked, and then kept as it was defined" {
     expect ann.post("{project}/groups", alu.replace(`"low": 128`, `"low": 256`)).status() == 400
     expect ann.post("{project}/groups", alu.replace(`"low": 128`, `"low": -1`)).status() == 400
 
-    group = new_group(ann, project, alu)
-    expect json.decode<Definition>(ann.get(group).body) == json.decode<Definition>(alu)
+    group = new_group(ann, project, pruned)
+    expect json.decode<Definition>(ann.get(group).body) == json.decode<Definition>(pruned)
     expect ann.get("{project}/groups").int_at("items.size") == 1
     expect ann.get("{project}/groups").int_at("items.0.cross_bins") == 12
   })

@@ -8,7 +8,7 @@ import server/scenarios {
   Reply, TestClient, anonymous, as_user, becomes_true, day, kill, start, wait,
 }
 import server/test_db
-import ./cover { alu }
+import ./alu { alu }
 
 pub fn with_server(scene: fn()) {
   admin = ["ADMIN_NAME=admin", "ADMIN_PASSWORD={password_of("admin")}"]

@@ -1,5 +1,5 @@
+import ./alu { tally_of }
 import ./signals { Value }
-import ./tally { tally_of }
 
 test "the sum of two runs' counts is what one run of all their samples would count" (
   first: List<(Value, Value)>,

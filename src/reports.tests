@@ -1,13 +1,14 @@
 import tasks
 import server/scenarios { Reply, wait }
-import ./evaluation { example_group, example_trace, trace_of }
+import ./alu { pruned }
+import ./evaluation { example_trace, trace_of }
 import ./main { Bench, logged_in, new_bench, skip_days, with_server }
 
 with scenarios
 
 test "coverage shows each bin's hits, and figures that leave out ignored and illegal bins" {
   with_server(() => {
-    bench = new_bench(logged_in("admin"))
+    bench = new_bench(logged_in("admin"), pruned)
     expect bench.engineer.get("{bench.group}/coverage").json_at("cross") == `{"hit":0,"total":4}`
     _ = bench.run("a", trace_of([(0, 1), (0, 0), (2, 1)]))
     _ = bench.run("b", trace_of([(0, 2), (0, 99)]))
@@ -15,7 +16,7 @@ test "coverage shows each bin's hits, and figures that leave out ignored and ill
 
     expect bench.engineer.get("{bench.group}/coverage").body.trim()
       == [
-        `{"name":"alu","runs":2,"samples":5,"skipped":0,"undecided":0,`,
+        `{"name":"pruned","runs":2,"samples":5,"skipped":0,"undecided":0,`,
         `"hit":4,"total":9,"cross":{"hit":1,"total":4},"signals":[`,
         `{"name":"top.op","hit":1,"total":2,"bins":[`,
         `{"name":"add","kind":"counted","hits":4,"cross":{"hit":1,"total":2}},`,
@@ -39,7 +40,7 @@ pub fn combinations(reply: Reply, page: Str = "") -> List<Text> {
 
 test "the cross bins that are still empty are listed a page at a time" {
   with_server(() => {
-    bench = new_bench(logged_in("admin"))
+    bench = new_bench(logged_in("admin"), pruned)
     _ = bench.run("a", trace_of([(0, 200), (0, 200)]))
     first = bench.engineer.get("{bench.group}/cross-bins?only_empty=true&limit=2")
     expect combinations(first) == ["add×small", "div×small"]
@@ -160,7 +161,7 @@ test "in a group with one signal, each bin is in one cross bin" {
 
 test "a bin's cross leaves out ignored and illegal cross bins, even those that were hit" {
   with_server(() => {
-    bench = new_bench(logged_in("admin"), example_group)
+    bench = new_bench(logged_in("admin"))
     _ = bench.run("a", trace_of([(0, 5), (1, 5), (1, 200), (2, 0), (2, 5)]))
     expect crosses(bench.coverage())
       == "add 1/3, div 2/2, nop 0/0, reserved 0/0, zero 0/1, small 2/2, large 1/2"

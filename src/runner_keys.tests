@@ -1,5 +1,5 @@
 import server/scenarios
-import ./cover { alu }
+import ./alu { alu }
 import ./main {
   id_of, logged_in, named, new_project, new_runner, password_of, try_new_key, with_server,
 }

@@ -1,4 +1,4 @@
-import ./cover { alu, group_of }
+import ./alu { alu, group_of }
 
 // Each change is a time and a value of alu's clock.
 fn samples_taken(changes: [(u64, Value)]) -> Int {

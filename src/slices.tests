@@ -1,6 +1,7 @@
 // Traces that declare a name more than once, as when a vector is dumped in slices.
 import random { Rng }
-import ./evaluation { GroupSummary, Outcome, evaluate, example_group }
+import ./alu { alu, alu_when }
+import ./evaluation { GroupSummary, Outcome, evaluate }
 import ./tally { Counts }
 import ./vcd { changes_in }
 
@@ -34,7 +35,7 @@ pub const small = 1
 const large = 2
 
 fn evaluate_alu(declarations: [Text], values: Str) -> Outcome {
-  evaluate([example_group], one_cycle(declarations, values))
+  evaluate([alu], one_cycle(declarations, values))
 }
 
 test "a vector that's dumped only in slices is missing" {
@@ -56,7 +57,7 @@ test "a single bit shows that a slice isn't the whole vector, and is a signal of
 
   trace =
     one_cycle(["$var wire 1 p op [1:1] $end $var wire 1 q op [0] $end", whole_b], "1p 1q b1 a")
-  outcome = evaluate([example_group, low_bit], trace)
+  outcome = evaluate([alu, low_bit], trace)
   expect outcome.groups.map(group => group.missing_signals.join(" ")) == ["top.op", ""]
   expect outcome.verdict
     == :accepted([one_sample(none, small), Counts { samples: 1, bins: [[1]], cross_bins: [1] }])
@@ -86,12 +87,9 @@ test "two codes for the whole of a signal are malformed" {
 }
 
 test "a condition's signal is missing if it's dumped only in slices" {
-  when = `"sample_when": {"all_of": [{"signal": "top.en", "ranges": [{"low": 0, "high": 15}]}]}`
+  when = `{"all_of": [{"signal": "top.en", "ranges": [{"low": 0, "high": 15}]}]}`
   of_en = "$var wire 2 e en [3:2] $end $var wire 2 f en [1:0] $end"
-  outcome = evaluate(
-    [example_group.replace(`"edge"`, "{when}, \"edge\"")],
-    one_cycle([whole_op, whole_b, of_en], "b1 p b0 a b1 e b1 f"),
-  )
+  outcome = evaluate([alu_when(when)], one_cycle([whole_op, whole_b, of_en], "b1 p b0 a b1 e b1 f"))
 
   expect outcome.verdict is :accepted(_)
   expect outcome.groups
@@ -100,7 +98,7 @@ test "a condition's signal is missing if it's dumped only in slices" {
 
 test "a clock is missing if it's dumped only in slices" {
   trace = one_cycle([whole_op, whole_b, "$var wire 1 k clk [1] $end"], "b1 p b0 a")
-  outcome = evaluate([example_group], trace.replace("! clk", "! clk [0:0]"))
+  outcome = evaluate([alu], trace.replace("! clk", "! clk [0:0]"))
   expect outcome.verdict is :accepted(_)
   expect outcome.groups == [GroupSummary { name: "alu", samples: 0, missing_signals: ["top.clk"] }]
 }

@@ -1,11 +1,4 @@
-import ./cover { alu, group_of }
-
-// Each sample is an op and a b, and its time is its position.
-pub fn tally_of(samples: [(Value, Value)]) -> Tally {
-  var tally = Tally(group_of(alu))
-  for time, (op, b) in samples { tally.add(u64(time), [op, b]) }
-  tally
-}
+import ./alu { tally_of }
 
 test "samples are counted in their bins and cross bins" {
   tally = tally_of([(0, 1), (0, 15), (1, 200), (2, 0), (0, 16), (none, 3)])

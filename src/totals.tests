@@ -1,9 +1,9 @@
 import tasks
 import server/scenarios { TestClient, becomes_true, kill, start, wait }
 import server/test_db
-import ./cover { alu }
+import ./alu { alu, alu_named, alu_when, on_falling_edges }
 import ./evaluation { trace_of }
-import ./main { Bench, change_database, logged_in, new_group, new_bench, skip_days, with_server }
+import ./main { Bench, change_database, logged_in, new_bench, new_group, skip_days, with_server }
 import ./worker { abandoned_run }
 
 with scenarios
@@ -122,8 +122,7 @@ test "whatever fails, an abandoned run that's received again is counted once" {
 test "each group gets its own counts, and only from runs that were uploaded while it was in use" {
   with_server(() => {
     bench = new_bench(logged_in("admin"))
-    on_falling = alu.replace(`"alu"`, `"falling", "edge": "falling"`)
-    second = new_group(bench.engineer, bench.project, on_falling)
+    second = new_group(bench.engineer, bench.project, on_falling_edges(alu_named("falling")))
 
     change_database("alter table run add constraint hold check (status = 'queued')")
     run = bench.upload("a", trace_of([(0, 1), (0, 1), (0, 1)])).int_at("id")
@@ -225,14 +224,11 @@ pub fn date_of(night: Int) -> Text { "2027-02-{20 + night}" }
 fn is_gated(position: Int) -> Bool { position % 2 == 1 }
 
 fn definition_at(position: Int) -> Text {
-  plain = alu.replace("alu", "alu {position}")
-  if not is_gated(position) { return plain }
-  plain.replace(
-    `"clock"`,
-    `"sample_when": {"all_of": [{"signal": "top.op", "ranges": [{"low": 0, "high": 1}]}],`
-      + `"any_of": [{"signal": "top.b", "ranges": [{"low": 1, "high": 15}]},`
-      + `{"signal": "top.absent", "ranges": [{"low": 1, "high": 1}]}]}, "clock"`,
-  )
+  if not is_gated(position) { return alu_named("alu {position}") }
+  conditions = `{"all_of": [{"signal": "top.op", "ranges": [{"low": 0, "high": 1}]}],`
+    + `"any_of": [{"signal": "top.b", "ranges": [{"low": 1, "high": 15}]},`
+    + `{"signal": "top.absent", "ranges": [{"low": 1, "high": 1}]}]}`
+  alu_when(conditions).replace("alu", "alu {position}")
 }
 
 const count_names: List<Text> = ["runs", "samples", "skipped", "undecided"]

@@ -1,14 +1,13 @@
 import json
 import random
 import tasks
-import ./cover { alu }
+import ./alu { alu, gated, on_falling_edges, pruned }
 import ./evaluation { evaluate, trace_of }
-import ./gated { gated }
 import ./model { pick }
 
 test "an outcome doesn't depend on where turns end, or on the runs that share them" (seed: u64) {
   var rng = random.new(seed)
-  groups: List<Text> = [alu, gated, alu.replace(`"clock"`, `"edge": "falling", "clock"`)]
+  groups: List<Text> = [pruned, gated, on_falling_edges(pruned)]
   runs = List.filled_by(3, _ => {
     samples = List.filled_by(Size(rng.below(1_500)), _ => (rng.below(3), rng.between(1, 255)))
     ending = pick<Text>(edit rng, ["", "oops", "#99998 0c b11 o #99999 1c"])

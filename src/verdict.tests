@@ -1,8 +1,7 @@
-import ./cover { alu, group_of }
-import ./tally { tally_of }
+import ./alu { group_of, pruned, tally_of }
 
 test "a run with no illegal sample is accepted, if its trace is well formed" {
-  tallies: List<Tally> = [tally_of([(0, 1), (2, 0), (0, 0)])]
+  tallies: List<Tally> = [tally_of([(0, 1), (2, 0), (0, 0)], pruned)]
   expect decide(tallies, true) == :accepted([tallies[0].counts])
   expect decide(tallies, false) == :unreadable
 }
@@ -35,7 +34,7 @@ test "a report names each illegal rule that its sample matched, and no other rul
   more_rules = `"cross_rules": [`
     + `{"name": "any_zero", "kind": "illegal", "when": {"top.b": ["zero"]}},`
     + `{"name": "any_div", "kind": "ignored", "when": {"top.op": ["div"]}},`
-  var tally = Tally(group_of(alu.replace(`"cross_rules": [`, more_rules)))
+  var tally = Tally(group_of(pruned.replace(`"cross_rules": [`, more_rules)))
   (op, rules): (Value, Str) = each((0, "any_zero"), (1, "any_zero div_by_zero"), (3, "any_zero"))
   tally.add(0, [op, 0])
   expect decide([tally], true) is :failed([sample]) and sample.rules.join(" ") == rules

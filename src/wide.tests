@@ -1,6 +1,7 @@
 // Vectors whose values are longer than any other word may be.
 import random
-import ./evaluation { evaluate, example_group }
+import ./alu { alu }
+import ./evaluation { evaluate }
 import ./model { pick }
 import ./slices { div, one_cycle, one_sample, small, whole_b, whole_op }
 import ./vcd { changes_in }
@@ -14,7 +15,7 @@ test "a wide vector that no group names doesn't hide an illegal sample" {
     "b{"10".repeat(1 << 23)} m b1 p b0 a",
   )
 
-  expect evaluate([example_group], trace, chunk_size).verdict is :failed([sample])
+  expect evaluate([alu], trace, chunk_size).verdict is :failed([sample])
     and sample.time == 5
     and sample.rules == ["div_by_zero"]
 }
@@ -28,7 +29,7 @@ test "a wide vector that a group names is read by the usual rules" {
     "b1 p b{first}{zeros}{middle}0{zeros}1 a",
   )
 
-  expect evaluate([example_group], trace, chunk_size).verdict == :accepted([one_sample(div, bin)])
+  expect evaluate([alu], trace, chunk_size).verdict == :accepted([one_sample(div, bin)])
 }
 
 const header: Str = "$var wire 64 ! v $end $var wire 64 b w $end $enddefinitions $end\n"

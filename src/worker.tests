@@ -2,7 +2,8 @@
 import tasks
 import server/scenarios { becomes_true, move_clock, wait }
 import server/test_db
-import ./evaluation { example_group, example_trace, with_example_header }
+import ./alu { alu }
+import ./evaluation { example_trace, with_example_header }
 import ./main { Bench, change_database, logged_in, new_bench, new_group, skip_days, with_server }
 
 with scenarios
@@ -32,7 +33,7 @@ fn Bench.runs_and_samples(self, group: Str, query: Str = "") -> (Int, Int) {
 
 test "an abandoned run that's sent eight times at once is counted once, in its new night" {
   with_server(() => {
-    bench = new_bench(logged_in("admin"), example_group)
+    bench = new_bench(logged_in("admin"))
     id = abandoned_run(bench, "a", example_trace)
     skip_days(1)
 
@@ -55,13 +56,13 @@ test "an abandoned run that's sent eight times at once is counted once, in its n
 
 test "an abandoned run takes only its own trace, and is sampled for the groups then in use" {
   with_server(() => {
-    bench = new_bench(logged_in("admin"), example_group)
+    bench = new_bench(logged_in("admin"))
     id = abandoned_run(bench, "a", example_trace)
     expect bench.upload("a", with_example_header("")).status() == 409
     expect bench.outcome_of(id).text_at("status") == "abandoned"
 
     expect bench.engineer.post("{bench.group}/retire", "").status() == 204
-    redefined = new_group(bench.engineer, bench.project, example_group)
+    redefined = new_group(bench.engineer, bench.project, alu)
     expect bench.run("a", example_trace).int_at("id") == id
     expect bench.runs_and_samples(redefined) == (1, 2)
     expect bench.runs_and_samples(bench.group) == (0, 0)
@@ -70,7 +71,7 @@ test "an abandoned run takes only its own trace, and is sampled for the groups t
 
 test "an abandoned run gets 20 more tries each time that it's sent" {
   with_server(() => {
-    bench = new_bench(logged_in("admin"), example_group)
+    bench = new_bench(logged_in("admin"))
 
     // A sequence isn't rolled back, so this one counts the tries.
     change_database("create sequence tries")
@@ -88,7 +89,7 @@ test "an abandoned run gets 20 more tries each time that it's sent" {
 
 test "a failed run that's sent again stays as it is, though its group is retired" {
   with_server(() => {
-    bench = new_bench(logged_in("admin"), example_group)
+    bench = new_bench(logged_in("admin"))
     trace = with_example_header(`#0 0! bHH " b1 # #5 1!`)
     run = bench.run("a", trace)
     expect bench.engineer.post("{bench.group}/retire", "").status() == 204
