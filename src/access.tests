@@ -2,8 +2,7 @@ import server/access_test { Customer }
 import server/scenarios { Reply }
 import server/test_db
 import server/two_worlds
-import ./alu { alu_named, gated, on_falling_edges, pruned }
-import ./evaluation { trace_of }
+import ./alu { alu_named, gated, on_falling_edges, pruned, trace_of }
 import ./main { Bench, add_engineer, id_of, logged_in, new_bench, new_group, with_server }
 
 with scenarios

@@ -3,8 +3,7 @@ import json
 import sql
 import server/scenarios
 import server/test_db
-import ./alu { alu_named, pruned, tally_of }
-import ./evaluation { trace_of }
+import ./alu { alu_named, pruned, tally_of, trace_of }
 import ./main { Bench, change_database, commit_all, edge_counts, logged_in, new_bench, with_server }
 import ./tally { Counts }
 import ./totals { date_of, set_night }

@@ -1,22 +1,5 @@
-import ./alu { alu, group_of, on_falling_edges, pruned }
+import ./alu { alu, alu_header, example_trace, group_of, on_falling_edges, pruned, trace_of }
 import ./tally { Counts }
-
-const header: Str = """
-  $timescale 1ns $end $scope module top $end
-  $var wire 1 c clk $end $var wire 2 o op [1:0] $end $var wire 8 b b [7:0] $end
-  $upscope $end $enddefinitions $end
-
-  """
-
-// A trace for the group alu, in which each op and b is sampled at the times 5, 15, 25 and so on.
-pub fn trace_of(samples: [(Int, Int)]) -> Text {
-  var trace: Text = header
-  for at, (op, b) in samples {
-    trace.add("#{at * 10}\n0c\nb{op.to_radix(2, 1)} o\nb{b.to_radix(2, 1)} b\n#{at * 10 + 5}\n1c\n")
-  }
-
-  trace
-}
 
 pub fn evaluate(definitions: [Text], trace: Str, chunk_size: Size = 1 << 20) -> Outcome {
   var evaluation = Evaluation(definitions.map(definition => group_of(definition)))
@@ -25,13 +8,13 @@ pub fn evaluate(definitions: [Text], trace: Str, chunk_size: Size = 1 << 20) -> 
 }
 
 test "a sample doesn't see a change at the time of its edge, whichever is written first" {
-  edge = each("#5 b11 o 1c", "#5 1c b11 o")
-  outcome = evaluate([alu], header + "#0 0c b1 o b1 b " + edge)
+  edge = each(`#5 b11 " 1!`, `#5 1! b11 "`)
+  outcome = evaluate([alu], alu_header + `#0 0! b1 " b1 # ` + edge)
   expect outcome.verdict is :accepted([counts]) and counts.bins == [[0, 1, 0, 0], [0, 1, 0]]
 }
 
 test "a clock that comes out of x has no edge" {
-  expect evaluate([alu], header + "#0 1c #5 xc #6 1c #7 0c #8 zc #9 1c").groups[0].samples == 0
+  expect evaluate([alu], alu_header + "#0 1! #5 x! #6 1! #7 0! #8 z! #9 1!").groups[0].samples == 0
 }
 
 test "a missing signal is reported, and the group's others are still watched" {
@@ -52,28 +35,24 @@ test "a malformed trace isn't accepted, and doesn't hide an earlier illegal samp
 }
 
 test "damage that hides an illegal sample doesn't get its run accepted" {
-  start = "#0 0c b0 o b1 b #5 1c #10 0c\n"
+  start = trace_of([(0, 1)]) + "#10 0!\n"
   trace = each(
-    header + start + "$ b11 o #15 1c $comment done $end",
-    header + start + "$dumpal b11 o $end #15 1c",
-    header + start + "b11 q #15 1c",
-    header + start + "b11 o #15 running\n1c",
-    header + start + "\0".repeat(16) + "#20 0c",
-    header.replace("clk $end", "clk") + start + "b11 o #15 1c",
-    header.replace("$enddefinitions $end", "$enddefinitions") + "$dumpvars 0c b11 o $end #5 1c",
+    start + `$ b11 " #15 1! $comment done $end`,
+    start + `$dumpal b11 " $end #15 1!`,
+    start + "b11 q #15 1!",
+    start + "b11 \" #15 running\n1!",
+    start + "\0".repeat(16) + "#20 0!",
+    start.replace("clk $end", "clk") + `b11 " #15 1!`,
+    alu_header.replace("$enddefinitions $end", "$enddefinitions") + `$dumpvars 0! b11 " $end #5 1!`,
   )
 
   expect evaluate([alu], trace).verdict is :unreadable
 }
 
-// ## The files in example/
-
-pub const example_trace: Str = embed "../example/alu.vcd"
-
-pub fn with_example_header(changes: Str) -> Text { example_trace.cut_text("#0").0 + changes }
+// ## VHDL's levels, and scopes with no name
 
 test "a clock rises from L to H, but not between 1 and H" {
-  trace = with_example_header(`#0 L! bLh " bHl1 # #5 H! #10 1! #15 H!`)
+  trace = alu_header + `#0 L! bLh " bHl1 # #5 H! #10 1! #15 H!`
   expect evaluate([alu], trace).verdict == :accepted([
     Counts {
       samples: 1,
@@ -84,7 +63,7 @@ test "a clock rises from L to H, but not between 1 and H" {
 }
 
 test "W is unknown, in a value and in a clock" {
-  trace = with_example_header(`#0 0! bHW " b1 # #5 1! #10 W! #15 H!`)
+  trace = alu_header + `#0 0! bHW " b1 # #5 1! #10 W! #15 H!`
   expect evaluate([alu], trace).verdict == :accepted([
     Counts { samples: 1, bins: [[0, 0, 0, 0], [0, 1, 0]], cross_bins: List.filled(12, 0) },
   ])
@@ -124,30 +103,30 @@ data Wires { clock: Int? = none, op: Int? = none, b: Int? = none }
 
 // Returns the trace, and the wires at the end of each unit of its time.
 fn simulate_design(changes: [Change]) -> (Text, List<Wires>) {
-  var trace: Text = header, wires = Wires {}, history = List<Wires>()
+  var trace = copy alu_header, wires = Wires {}, history = List<Wires>()
   for change in changes {
     match change {
       :toggle => {
         level = if wires.clock == 0 { 1 } else { 0 }
         wires.clock = level
         history.push(wires)
-        trace.add("{level}c #{history.size} ")
+        trace.add("{level}! #{history.size} ")
       }
       :clock_unknown => {
         wires.clock = none
-        trace.add("xc ")
+        trace.add("x! ")
       }
       :op(op) => {
         wires.op = op
-        trace.add("b{op.to_radix(2, 1)} o ")
+        trace.add("b{op.to_radix(2, 1)} \" ")
       }
       :op_unknown => {
         wires.op = none
-        trace.add("b1x o ")
+        trace.add(`b1x " `)
       }
       :b(b) => {
         wires.b = Int(b)
-        trace.add("b{Int(b).to_radix(2, 8)} b ")
+        trace.add("b{Int(b).to_radix(2, 8)} # ")
       }
       :advance => {
         history.push(wires)

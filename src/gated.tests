@@ -1,30 +1,13 @@
 // Groups with conditions, from their definitions to their totals.
 import server/scenarios { Reply }
-import ./alu { alu, alu_when, gated }
-import ./evaluation { evaluate, example_trace }
+import ./alu { alu, alu_when, example_trace, gated, gated_trace, whole_rst_n }
+import ./evaluation { evaluate }
 import ./main {
   Bench, edge_counts, logged_in, new_bench, new_group, new_project, skip_days, with_server,
 }
 import ./reports { combinations }
 
 with scenarios
-
-const reset_declaration: Str = "$var wire 1 n rst_n $end "
-
-// Each edge has the values of rst_n, rd, wr, op and b from just before it, as in "1 x H 0 200". The
-// clock rises at 5, 15, 25 and so on.
-pub fn gated_trace(edges: [Text]) -> Text {
-  more = reset_declaration + "$var wire 1 r rd $end $var wire 1 w wr $end $upscope"
-  var trace = example_trace.cut_text("#0").0.replace("$upscope", more)
-  for at, edge in edges {
-    [rst_n, rd, wr, op, b] = edge.words().list() else panic("an edge has five values")
-    trace.add("#{at * 10} 0! {rst_n}n {rd}r {wr}w b{bits(op)} \" b{bits(b)} # #{at * 10 + 5} 1!\n")
-  }
-
-  trace
-}
-
-fn bits(number: Str) -> Text { (number.to_int() else panic("it's a number")).to_radix(2, 1) }
 
 const garbage_in_reset: List<Text> = ["0 1 0 3 1", "1 0 0 1 0", "1 1 0 0 5", "1 0 1 1 200"]
 const divides_by_zero: List<Text> = ["0 1 0 3 1", "1 0 1 1 0", "1 1 0 3 1"]
@@ -110,7 +93,7 @@ test "for_edges waits for a pipeline to settle, and doesn't see a glitch between
 test "a condition's signal is unknown if it's missing, and is read just before the edge" {
   with_server(() => {
     (bench, trace) = (new_bench(logged_in("admin"), gated), gated_trace(garbage_in_reset))
-    run = bench.run("a", trace.replace(reset_declaration, "").replace(" 0n", "").replace(" 1n", ""))
+    run = bench.run("a", trace.replace(whole_rst_n, "").replace(" 0n", "").replace(" 1n", ""))
     expect summary_of(run) == "accepted 0/1/3"
     expect run.json_at("report.groups.0.missing_signals") == `["top.rst_n"]`
     expect summary_of(bench.run("b", trace.replace("#5 1!", "#5 1n 1!"))) == "accepted 2/2/0"

@@ -1,7 +1,6 @@
 import tasks
 import server/scenarios { Reply, wait }
-import ./alu { pruned }
-import ./evaluation { example_trace, trace_of }
+import ./alu { cycle, example_trace, pruned, trace_of }
 import ./main { Bench, logged_in, new_bench, skip_days, with_server }
 
 with scenarios
@@ -96,7 +95,7 @@ const pair: Text = group_with("{op_bins}, {b_bins}")
 
 // Its last two samples each have a signal that's in no bin, since op is x in the last.
 fn trace_with_strays() -> Text {
-  trace_of([(0, 5), (0, 7), (0, 0), (1, 100)]) + "#40 0c bx o b11001000 b #45 1c"
+  trace_of([(0, 5), (0, 7), (0, 0), (1, 100)]) + cycle(4, `bx " b11001000 #`)
 }
 
 fn bins_of(reply: Reply) -> List<BinView> {

@@ -1,7 +1,6 @@
 import server/scenarios { becomes_true }
 import server/test_db
-import ./alu { alu }
-import ./evaluation { trace_of, with_example_header }
+import ./alu { alu, alu_header, trace_of }
 import ./main { Bench, logged_in, new_bench, new_group, with_server }
 
 with scenarios
@@ -29,7 +28,7 @@ test "a run that hits an illegal bin fails, and its report names the sample" {
 test "a signal that's pulled up into an illegal bin fails the run, which adds nothing" {
   with_server(() => {
     bench = new_bench(logged_in("admin"))
-    run = bench.run("a", with_example_header(`#0 0! bHH " b1 # #5 1!`))
+    run = bench.run("a", alu_header + `#0 0! bHH " b1 # #5 1!`)
     expect run.text_at("status") == "failed"
     expect run.json_at("report.illegal_samples")
       == `[{"group":"alu","time":5,"values":[`

@@ -1,47 +1,18 @@
 // Traces that declare a name more than once, as when a vector is dumped in slices.
 import random { Rng }
-import ./alu { alu, alu_when }
+import ./alu { alu, alu_when, cycle, div, header_with, large, one_sample, small, whole_b, whole_op }
 import ./evaluation { GroupSummary, Outcome, evaluate }
 import ./tally { Counts }
 import ./vcd { changes_in }
 
-pub const whole_op: Str = "$var wire 2 p op [1:0] $end"
-pub const whole_b: Str = "$var wire 8 a b [7:0] $end"
-
-// The clock rises once, at time 5.
-pub fn one_cycle(declarations: [Text], values: Str) -> Text {
-  """
-    $scope module top $end $var wire 1 ! clk $end
-    {declarations.join(" ")}
-    $upscope $end $enddefinitions $end
-    #0 0! {values} #5 1!
-    """
-}
-
-// What the group alu counts for one sample, from the positions of its bins.
-pub fn one_sample(op: Int?, b: Int?) -> Counts {
-  Counts {
-    samples: 1,
-    bins: [
-      List.filled_by(4, bin => if op == bin { 1 } else { 0 }),
-      List.filled_by(3, bin => if b == bin { 1 } else { 0 }),
-    ],
-    cross_bins: List.filled_by(12, n => if op == n / 3 and b == n % 3 { 1 } else { 0 }),
-  }
-}
-
-pub const div = 1
-pub const small = 1
-const large = 2
-
 fn evaluate_alu(declarations: [Text], values: Str) -> Outcome {
-  evaluate([alu], one_cycle(declarations, values))
+  evaluate([alu], header_with(declarations) + cycle(0, values))
 }
 
 test "a vector that's dumped only in slices is missing" {
   (high, low, values) = each(
-    ("$var wire 7 a b [7:1] $end", "$var wire 1 c b [0] $end", "b1 p b0 a 1c"),
-    ("$var wire 4 a b [7:4] $end", "$var wire 4 c b [3:0] $end", "b1 p b0 a b0 c"),
+    ("$var wire 7 # b [7:1] $end", "$var wire 1 c b [0] $end", `b1 " b0 # 1c`),
+    ("$var wire 4 # b [7:4] $end", "$var wire 4 c b [3:0] $end", `b1 " b0 # b0 c`),
   )
 
   outcome = evaluate_alu([whole_op, each("{high} {low}", "{low} {high}")], values)
@@ -55,9 +26,8 @@ test "a single bit shows that a slice isn't the whole vector, and is a signal of
      "signals": [\{"name": "top.op[0]", "bins": [\{"name": "1", "ranges": [\{"low": 1, "high": 1}]}]}]}
     """
 
-  trace =
-    one_cycle(["$var wire 1 p op [1:1] $end $var wire 1 q op [0] $end", whole_b], "1p 1q b1 a")
-  outcome = evaluate([alu, low_bit], trace)
+  header = header_with([`$var wire 1 " op [1:1] $end`, "$var wire 1 q op [0] $end", whole_b])
+  outcome = evaluate([alu, low_bit], header + cycle(0, `1" 1q b1 #`))
   expect outcome.groups.map(group => group.missing_signals.join(" ")) == ["top.op", ""]
   expect outcome.verdict
     == :accepted([one_sample(none, small), Counts { samples: 1, bins: [[1]], cross_bins: [1] }])
@@ -66,30 +36,33 @@ test "a single bit shows that a slice isn't the whole vector, and is a signal of
 test "the declaration that includes the others is the signal, in any order" {
   var of_b: List<Text> = ["$var wire 4 c b [3:0] $end", "$var wire 1 d b [7] $end"]
   if each(false, true) { of_b.reverse() }
-  of_b.insert(each(0..3), "$var wire 8 a {each("b [7:0]", "b [0:7]", "b")} $end")
+  of_b.insert(each(0..3), "$var wire 8 # {each("b [7:0]", "b [0:7]", "b")} $end")
 
-  outcome = evaluate_alu([whole_op, of_b.join(" ")], "b1 p b0 c b10000000 a 1d")
+  outcome = evaluate_alu([whole_op, of_b.join(" ")], `b1 " b0 c b10000000 # 1d`)
   expect outcome.verdict == :accepted([one_sample(div, large)])
   expect outcome.groups[0].missing_signals.is_empty()
 }
 
 test "a lone slice is read as the whole vector, and a declaration may be repeated" {
-  of_b = each("$var wire 4 a b [7:4] $end", "{whole_b} {whole_b}")
-  expect evaluate_alu([whole_op, of_b], "b1 p b101 a").verdict
+  of_b = each("$var wire 4 # b [7:4] $end", "{whole_b} {whole_b}")
+  expect evaluate_alu([whole_op, of_b], `b1 " b101 #`).verdict
     == :accepted([one_sample(div, small)])
 }
 
 test "two codes for the whole of a signal are malformed" {
-  outcome = evaluate_alu([whole_op, whole_b, "$var wire 8 c b [7:0] $end"], "b1 p b101 a")
+  outcome = evaluate_alu([whole_op, whole_b, "$var wire 8 c b [7:0] $end"], `b1 " b101 #`)
   expect outcome.verdict is :unreadable
   expect outcome.malformed
-    == vcd.Malformed { line: 2, reason: "a sampled signal's name is used for two signals" }
+    == vcd.Malformed { line: 6, reason: "a sampled signal's name is used for two signals" }
 }
 
 test "a condition's signal is missing if it's dumped only in slices" {
   when = `{"all_of": [{"signal": "top.en", "ranges": [{"low": 0, "high": 15}]}]}`
   of_en = "$var wire 2 e en [3:2] $end $var wire 2 f en [1:0] $end"
-  outcome = evaluate([alu_when(when)], one_cycle([whole_op, whole_b, of_en], "b1 p b0 a b1 e b1 f"))
+  outcome = evaluate(
+    [alu_when(when)],
+    header_with([whole_op, whole_b, of_en]) + cycle(0, `b1 " b0 # b1 e b1 f`),
+  )
 
   expect outcome.verdict is :accepted(_)
   expect outcome.groups
@@ -97,7 +70,7 @@ test "a condition's signal is missing if it's dumped only in slices" {
 }
 
 test "a clock is missing if it's dumped only in slices" {
-  trace = one_cycle([whole_op, whole_b, "$var wire 1 k clk [1] $end"], "b1 p b0 a")
+  trace = header_with([whole_op, whole_b, "$var wire 1 k clk [1] $end"]) + cycle(0, `b1 " b0 #`)
   outcome = evaluate([alu], trace.replace("! clk", "! clk [0:0]"))
   expect outcome.verdict is :accepted(_)
   expect outcome.groups == [GroupSummary { name: "alu", samples: 0, missing_signals: ["top.clk"] }]

@@ -1,8 +1,7 @@
 import tasks
 import server/scenarios { TestClient, becomes_true, kill, start, wait }
 import server/test_db
-import ./alu { alu, alu_named, alu_when, on_falling_edges }
-import ./evaluation { trace_of }
+import ./alu { alu, alu_named, alu_when, on_falling_edges, trace_of }
 import ./main { Bench, change_database, logged_in, new_bench, new_group, skip_days, with_server }
 import ./worker { abandoned_run }
 

@@ -1,8 +1,8 @@
 import json
 import random
 import tasks
-import ./alu { alu, gated, on_falling_edges, pruned }
-import ./evaluation { evaluate, trace_of }
+import ./alu { alu, cycle, gated, on_falling_edges, pruned, trace_of }
+import ./evaluation { evaluate }
 import ./model { pick }
 
 test "an outcome doesn't depend on where turns end, or on the runs that share them" (seed: u64) {
@@ -10,7 +10,7 @@ test "an outcome doesn't depend on where turns end, or on the runs that share th
   groups: List<Text> = [pruned, gated, on_falling_edges(pruned)]
   runs = List.filled_by(3, _ => {
     samples = List.filled_by(Size(rng.below(1_500)), _ => (rng.below(3), rng.between(1, 255)))
-    ending = pick<Text>(edit rng, ["", "oops", "#99998 0c b11 o #99999 1c"])
+    ending = pick<Text>(edit rng, ["", "oops", cycle(9_999, `b11 "`)])
     (trace_of(samples) + ending, rng.between(1, 50_000), rng.between(1, 3_000))
   })
 

@@ -1,7 +1,7 @@
 import tasks
 import server/scenarios { TestClient, anonymous, becomes_true, kill, start, wait }
 import server/test_db
-import ./evaluation { trace_of }
+import ./alu { trace_of }
 import ./main {
   Bench, add_engineer, id_of, logged_in, new_bench, new_project, password_of, send_form,
   with_server,

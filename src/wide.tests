@@ -1,19 +1,16 @@
 // Vectors whose values are longer than any other word may be.
 import random
-import ./alu { alu }
+import ./alu { alu, cycle, div, header_with, one_sample, small, whole_b, whole_op }
 import ./evaluation { evaluate }
 import ./model { pick }
-import ./slices { div, one_cycle, one_sample, small, whole_b, whole_op }
 import ./vcd { changes_in }
 
 // As the server reads a trace.
 const chunk_size = 8 << 10
 
 test "a wide vector that no group names doesn't hide an illegal sample" {
-  trace = one_cycle(
-    [whole_op, whole_b, "$var reg 16777216 m mem [16777215:0] $end"],
-    "b{"10".repeat(1 << 23)} m b1 p b0 a",
-  )
+  trace = header_with([whole_op, whole_b, "$var reg 16777216 m mem [16777215:0] $end"])
+    + cycle(0, "b{"10".repeat(1 << 23)} m b1 \" b0 #")
 
   expect evaluate([alu], trace, chunk_size).verdict is :failed([sample])
     and sample.time == 5
@@ -24,10 +21,8 @@ test "a wide vector that a group names is read by the usual rules" {
   (first, middle, bin): (Text, Text, Int?) =
     each(("0", "0", some(small)), ("1", "0", none), ("0", "x", none))
   zeros = "0".repeat((1 << 20) - 2)
-  trace = one_cycle(
-    [whole_op, "$var wire 2097152 a b [2097151:0] $end"],
-    "b1 p b{first}{zeros}{middle}0{zeros}1 a",
-  )
+  trace = header_with([whole_op, "$var wire 2097152 # b [2097151:0] $end"])
+    + cycle(0, "b1 \" b{first}{zeros}{middle}0{zeros}1 #")
 
   expect evaluate([alu], trace, chunk_size).verdict == :accepted([one_sample(div, bin)])
 }

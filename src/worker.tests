@@ -2,8 +2,7 @@
 import tasks
 import server/scenarios { becomes_true, move_clock, wait }
 import server/test_db
-import ./alu { alu }
-import ./evaluation { example_trace, with_example_header }
+import ./alu { alu, alu_header, example_trace }
 import ./main { Bench, change_database, logged_in, new_bench, new_group, skip_days, with_server }
 
 with scenarios
@@ -58,7 +57,7 @@ test "an abandoned run takes only its own trace, and is sampled for the groups t
   with_server(() => {
     bench = new_bench(logged_in("admin"))
     id = abandoned_run(bench, "a", example_trace)
-    expect bench.upload("a", with_example_header("")).status() == 409
+    expect bench.upload("a", alu_header).status() == 409
     expect bench.outcome_of(id).text_at("status") == "abandoned"
 
     expect bench.engineer.post("{bench.group}/retire", "").status() == 204
@@ -90,7 +89,7 @@ test "an abandoned run gets 20 more tries each time that it's sent" {
 test "a failed run that's sent again stays as it is, though its group is retired" {
   with_server(() => {
     bench = new_bench(logged_in("admin"))
-    trace = with_example_header(`#0 0! bHH " b1 # #5 1!`)
+    trace = alu_header + `#0 0! bHH " b1 # #5 1!`
     run = bench.run("a", trace)
     expect bench.engineer.post("{bench.group}/retire", "").status() == 204
 
