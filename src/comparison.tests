@@ -1,7 +1,8 @@
 import server/scenarios { wait }
 import ./alu { alu, alu_named, on_falling_edges, pruned, trace_of }
-import ./main { Bench, logged_in, new_bench, new_group, new_runner, skip_days, with_server }
-import ./reports { combinations }
+import ./main {
+  Bench, combinations, logged_in, new_bench, new_group, new_runner, skip_days, with_server,
+}
 
 with scenarios
 

@@ -4,9 +4,11 @@ import sql
 import server/scenarios
 import server/test_db
 import ./alu { alu_named, pruned, tally_of, trace_of }
-import ./main { Bench, change_database, commit_all, edge_counts, logged_in, new_bench, with_server }
+import ./main {
+  Bench, change_database, commit_all, date_of, edge_counts, logged_in, new_bench, set_night,
+  with_server,
+}
 import ./tally { Counts }
-import ./totals { date_of, set_night }
 
 with scenarios
 
@@ -76,7 +78,7 @@ test "the database refuses a commit that would part a total from its runs' count
     }
 
     commit_all([accept, record, own, later])
-    expect bench.engineer.get("{bench.group}/coverage?night={date_of(3)}").int_at("samples") == 7
+    expect bench.coverage("?night={date_of(3)}").int_at("samples") == 7
   })
 }
 
@@ -138,16 +140,15 @@ test "what was saved before there were conditions shows 0 for the new counts, an
     make_counts_old()
     run = bench.engineer.get("{bench.project}/runs?name=b").int_at("items.0.id")
     expect edge_counts(bench.outcome_of(run), "report.groups.0.") == "2/0/0"
-    expect edge_counts(bench.engineer.get("{bench.group}/coverage?run={run}")) == "2/0/0"
-    expect bench.engineer.get("{bench.group}/coverage").json_at("signals.0.bins.0.cross")
-      == `{"hit":1,"total":2}`
+    expect edge_counts(bench.coverage("?run={run}")) == "2/0/0"
+    expect bench.coverage().json_at("signals.0.bins.0.cross") == `{"hit":1,"total":2}`
     compared = bench.engineer.get("{bench.group}/comparison")
     expect edge_counts(compared, "before.") == "1/0/0"
     expect edge_counts(compared, "after.") == "3/0/0"
 
     set_night(each(0, 1, 2, 3))
     expect bench.run("c", trace_of([(0, 1)])).text_at("status") == "accepted"
-    expect edge_counts(bench.engineer.get("{bench.group}/coverage?night={date_of(3)}")) == "4/0/0"
+    expect edge_counts(bench.coverage("?night={date_of(3)}")) == "4/0/0"
   })
 }
 
@@ -193,7 +194,7 @@ test "a run is added to totals that were saved before those rules" {
     expect commit_all([save_total(2, 3, counts_of(4), last_run: "a")]) fails e and e.status == 500
     set_night(each(0, 1, 2, 3))
     expect bench.run("c", trace_of([(0, 1)])).text_at("status") == "accepted"
-    expect bench.engineer.get("{bench.group}/coverage?night={date_of(3)}").int_at("samples") == 4
+    expect bench.coverage("?night={date_of(3)}").int_at("samples") == 4
   })
 }
 

@@ -1,11 +1,6 @@
 import ./alu { alu, alu_header, example_trace, group_of, on_falling_edges, pruned, trace_of }
+import ./helpers { evaluate }
 import ./tally { Counts }
-
-pub fn evaluate(definitions: [Text], trace: Str, chunk_size: Size = 1 << 20) -> Outcome {
-  var evaluation = Evaluation(definitions.map(definition => group_of(definition)))
-  for chunk in trace.bytes.chunks(chunk_size) { evaluation.add(chunk) }
-  evaluation.finish()
-}
 
 test "a sample doesn't see a change at the time of its edge, whichever is written first" {
   edge = each(`#5 b11 " 1!`, `#5 1! b11 "`)

@@ -1,11 +1,11 @@
 // Groups with conditions, from their definitions to their totals.
 import server/scenarios { Reply }
 import ./alu { alu, alu_when, example_trace, gated, gated_trace, whole_rst_n }
-import ./evaluation { evaluate }
+import ./helpers { evaluate }
 import ./main {
-  Bench, edge_counts, logged_in, new_bench, new_group, new_project, skip_days, with_server,
+  Bench, combinations, edge_counts, logged_in, new_bench, new_group, new_project, skip_days,
+  with_server,
 }
-import ./reports { combinations }
 
 with scenarios
 
@@ -20,8 +20,6 @@ const unknown_enables: List<Text> = [
 fn summary_of(run: Reply) -> Text {
   "{run.text_at("status")} {edge_counts(run, "report.groups.0.")}"
 }
-
-fn Bench.coverage(self, query: Str = "") -> Reply { @engineer.get("{@group}/coverage{query}") }
 
 fn Bench.hit_cross_bins(self) -> List<Text> {
   listed = @engineer.get("{@group}/cross-bins")

@@ -5,7 +5,7 @@ import multipart
 import sql
 import server/db { Schema }
 import server/scenarios {
-  Reply, TestClient, anonymous, as_user, becomes_true, day, kill, start, wait,
+  Reply, TestClient, anonymous, as_user, becomes_true, day, kill, move_clock, start, wait,
 }
 import server/test_db
 import ./alu { alu }
@@ -14,6 +14,8 @@ pub fn with_server(scene: fn()) {
   admin = ["ADMIN_NAME=admin", "ADMIN_PASSWORD={password_of("admin")}"]
   test_db.run(main, database.Migrations.steps, settings: admin, scene)
 }
+
+// ## People, projects and groups
 
 pub fn password_of(name: Str) -> Text { "the password of {name}" }
 
@@ -58,7 +60,7 @@ pub fn new_runner(engineer: TestClient, project: Str) -> TestClient {
   as_user("runner of {engineer.name}").with_header("authorization", "Bearer {key}")
 }
 
-// A project that has the group alu, with an engineer and a runner. The texts are paths.
+// A project that has one group, with an engineer and a runner. The texts are paths.
 pub data Bench { engineer: TestClient, runner: TestClient, project: Text, group: Text }
 
 pub fn new_bench(engineer: TestClient, definition: Str = alu) -> Bench {
@@ -66,6 +68,10 @@ pub fn new_bench(engineer: TestClient, definition: Str = alu) -> Bench {
   group = new_group(engineer, project, definition)
   Bench { engineer, runner: new_runner(engineer, project), project, group }
 }
+
+pub fn Bench.retire_group(self) { expect @engineer.post("{@group}/retire", "").status() == 204 }
+
+// ## Runs
 
 pub fn send_form(client: TestClient, project: Str, parts: [multipart.Part]) -> Reply {
   form = multipart.encode(parts) catch e { panic("the test made a bad form: {e}") }
@@ -88,10 +94,46 @@ pub fn Bench.run(self, name: Str, trace: Str) -> Reply {
   @outcome_of(@upload(name, trace).int_at("id"))
 }
 
+pub fn Bench.wait_for_runs(self) {
+  queued = "{@project}/runs?status=queued"
+  expect becomes_true(15m, () => @engineer.get(queued).int_at("items.size") == 0)
+}
+
+// Uploads a run, and has every try to save its verdict fail. Returns its id.
+pub fn abandoned_run(bench: Bench, name: Str, trace: Str) -> Int {
+  change_database(
+    "alter table run add constraint broken check (status in ('queued', 'abandoned')) not valid"
+  )
+  run = bench.upload(name, trace).int_at("id")
+
+  // This skips the waits between tries.
+  expect becomes_true(15m, () => {
+    move_clock(10m)
+    wait(2s)
+    bench.engineer.get("{bench.project}/runs/{run}").text_at("status") == "abandoned"
+  })
+
+  change_database("alter table run drop constraint broken")
+  run
+}
+
+// ## Replies
+
+pub fn Bench.coverage(self, query: Str = "") -> Reply { @engineer.get("{@group}/coverage{query}") }
+
 // Describes the counts in the object at `path` as "samples/skipped/undecided".
 pub fn edge_counts(reply: Reply, path: Str = "") -> Text {
   ["samples", "skipped", "undecided"].map(field => "{reply.int_at("{path}{field}")}").join("/")
 }
+
+// Describes each cross bin on a page as "op×b".
+pub fn combinations(reply: Reply, page: Str = "") -> List<Text> {
+  List.filled_by(reply.int_at("{page}items.size"), at => {
+    json.decode<Map<Text, Text>>(reply.json_at("{page}items.{at}.bins")).values().join("×")
+  })
+}
+
+// ## Nights
 
 // Time passes quickest while the server is off.
 pub fn skip_days(count: Int) {
@@ -99,6 +141,19 @@ pub fn skip_days(count: Int) {
   wait(day * count)
   start([])
 }
+
+// Moves the start of the night by days, so that it's now the middle of this one. That lets a run
+// arrive for any night from 02-20, as one does that's evaluated late.
+pub fn set_night(night: Int) {
+  change_database("""
+    update project set night_starts_at_hour
+      = extract(epoch from (now() at time zone 'UTC') - {date_of(night)}::date) / 3600 - 12
+    """)
+}
+
+pub fn date_of(night: Int) -> Text { "2027-02-{20 + night}" }
+
+// ## The database
 
 // Sends statements that the server itself never would, in one transaction.
 pub fn commit_all(statements: [Sql]) {

@@ -6,11 +6,12 @@ import random { Rng }
 import ./conditions { Condition, SampleWhen }
 import ./cover { CrossRule, Definition, Group, SignalBins }
 import ./coverage { Figures }
-import ./evaluation { GroupSummary, evaluate }
+import ./evaluation { GroupSummary }
+import ./helpers { evaluate, pick }
+import ./merge
 import ./signals { Bin, Kind, Range, Value }
 import ./tally { Counts }
 import ./verdict { IllegalSample, SampledValue, Verdict }
-import ./merge
 
 // top.sub.a is a wire of its own, top.alias has top.b's code, and no trace has top.absent.
 const header: Str = """
@@ -39,8 +40,6 @@ const levels: List<u64> = [
   0, 1, 2, 0x1_0000_0000, 0x7fff_ffff_ffff_ffff, 0x8000_0000_0000_0000, 0xffff_ffff_ffff_fffe,
   0xffff_ffff_ffff_ffff,
 ]
-
-pub fn pick<T: Copy>(edit rng: Rng, items: [T]) -> T { items[rng.below(items.size)] }
 
 // ## Groups
 

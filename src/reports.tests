@@ -1,19 +1,19 @@
 import tasks
 import server/scenarios { Reply, wait }
 import ./alu { cycle, example_trace, pruned, trace_of }
-import ./main { Bench, logged_in, new_bench, skip_days, with_server }
+import ./main { Bench, combinations, logged_in, new_bench, skip_days, with_server }
 
 with scenarios
 
 test "coverage shows each bin's hits, and figures that leave out ignored and illegal bins" {
   with_server(() => {
     bench = new_bench(logged_in("admin"), pruned)
-    expect bench.engineer.get("{bench.group}/coverage").json_at("cross") == `{"hit":0,"total":4}`
+    expect bench.coverage().json_at("cross") == `{"hit":0,"total":4}`
     _ = bench.run("a", trace_of([(0, 1), (0, 0), (2, 1)]))
     _ = bench.run("b", trace_of([(0, 2), (0, 99)]))
     _ = bench.run("failed", trace_of([(1, 200), (3, 1)]))
 
-    expect bench.engineer.get("{bench.group}/coverage").body.trim()
+    expect bench.coverage().body.trim()
       == [
         `{"name":"pruned","runs":2,"samples":5,"skipped":0,"undecided":0,`,
         `"hit":4,"total":9,"cross":{"hit":1,"total":4},"signals":[`,
@@ -27,13 +27,6 @@ test "coverage shows each bin's hits, and figures that leave out ignored and ill
         `{"name":"small","kind":"counted","hits":3,"cross":{"hit":1,"total":2}},`,
         `{"name":"large","kind":"counted","hits":0,"cross":{"hit":0,"total":2}}]}]}`,
       ].join("")
-  })
-}
-
-// Describes each cross bin on a page as "op×b".
-pub fn combinations(reply: Reply, page: Str = "") -> List<Text> {
-  List.filled_by(reply.int_at("{page}items.size"), at => {
-    json.decode<Map<Text, Text>>(reply.json_at("{page}items.{at}.bins")).values().join("×")
   })
 }
 
@@ -62,13 +55,12 @@ test "coverage can be shown for an earlier night, or for one accepted run" {
     accepted = bench.run("b", trace_of([(1, 1), (1, 1)])).int_at("id")
     failed = bench.run("c", trace_of([(3, 1)])).int_at("id")
 
-    path = "{bench.group}/coverage"
-    expect bench.engineer.get(path).int_at("samples") == 3
-    expect bench.engineer.get("{path}?night=2027-03-01").int_at("samples") == 1
-    expect bench.engineer.get("{path}?night=2027-02-27").int_at("samples") == 0
-    expect bench.engineer.get("{path}?run={accepted}").int_at("samples") == 2
-    expect bench.engineer.get("{path}?run={failed}").status() == 404
-    expect bench.engineer.get("{path}?run={accepted}&night=2027-03-01").status() == 400
+    expect bench.coverage().int_at("samples") == 3
+    expect bench.coverage("?night=2027-03-01").int_at("samples") == 1
+    expect bench.coverage("?night=2027-02-27").int_at("samples") == 0
+    expect bench.coverage("?run={accepted}").int_at("samples") == 2
+    expect bench.coverage("?run={failed}").status() == 404
+    expect bench.coverage("?run={accepted}&night=2027-03-01").status() == 400
   })
 }
 
@@ -107,8 +99,6 @@ fn crosses(reply: Reply) -> Text {
   bins_of(reply).map(bin => "{bin.name} {bin.cross.hit}/{bin.cross.total}").join(", ")
 }
 
-fn Bench.coverage(self, query: Str = "") -> Reply { @engineer.get("{@group}/coverage{query}") }
-
 const after_example: Str = "add 1/3, div 1/3, zero 0/2, small 1/2, large 1/2"
 const after_strays: Str = "add 2/3, div 0/3, zero 1/2, small 1/2, large 0/2"
 
@@ -140,9 +130,7 @@ test "a bin's cross goes by the night or the run that's asked for, even in a ret
     night = bench.run("a", example_trace).text_at("night")
     skip_days(1)
     run = bench.run("b", trace_with_strays()).int_at("id")
-    if each(false, true) {
-      expect bench.engineer.post("{bench.group}/retire", "").status() == 204
-    }
+    if each(false, true) { bench.retire_group() }
 
     expect crosses(bench.coverage()) == "add 2/3, div 1/3, zero 1/2, small 1/2, large 1/2"
     expect crosses(bench.coverage("?night={night}")) == after_example

@@ -60,7 +60,7 @@ fn run_names(bench: Bench, query: Str) -> List<Text> {
 test "a retired group no longer fails runs" {
   with_server(() => {
     bench = new_bench(logged_in("admin"))
-    expect bench.engineer.post("{bench.group}/retire", "").status() == 204
+    bench.retire_group()
     _ = new_group(bench.engineer, bench.project, alu.replace("illegal", "ignored"))
     expect bench.run("a", trace_of([(3, 1)])).text_at("status") == "accepted"
   })

@@ -1,9 +1,9 @@
 // Traces that declare a name more than once, as when a vector is dumped in slices.
 import random { Rng }
 import ./alu { alu, alu_when, cycle, div, header_with, large, one_sample, small, whole_b, whole_op }
-import ./evaluation { GroupSummary, Outcome, evaluate }
+import ./evaluation { GroupSummary, Outcome }
+import ./helpers { changes_in, evaluate }
 import ./tally { Counts }
-import ./vcd { changes_in }
 
 fn evaluate_alu(declarations: [Text], values: Str) -> Outcome {
   evaluate([alu], header_with(declarations) + cycle(0, values))

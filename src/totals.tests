@@ -2,8 +2,10 @@ import tasks
 import server/scenarios { TestClient, becomes_true, kill, start, wait }
 import server/test_db
 import ./alu { alu, alu_named, alu_when, on_falling_edges, trace_of }
-import ./main { Bench, change_database, logged_in, new_bench, new_group, skip_days, with_server }
-import ./worker { abandoned_run }
+import ./main {
+  Bench, abandoned_run, change_database, date_of, logged_in, new_bench, new_group, set_night,
+  skip_days, with_server,
+}
 
 with scenarios
 
@@ -30,12 +32,12 @@ test "runs that end at once are all added, and one that fails or is unreadable a
   })
 }
 
-test "whatever fails, a run that's sent until it's received is counted once" {
-  set_time_limit(10m)
+// `replay` names the faults to try. Without it, the simulation searches for some.
+fn check_runs_count_once_through_faults(replay: Str = "") {
   with_server(() => {
     bench = new_bench(logged_in("admin"))
     traces = [trace_of([(0, 1)]), trace_of([(1, 1)]), trace_of([(0, 200), (3, 1)])]
-    simulate(() => {
+    simulate(replay: replay, () => {
       _ = tasks.map_index(3, n => bench.upload("run {n}", traces[n]))
       wait(2s)
     })
@@ -45,22 +47,17 @@ test "whatever fails, a run that's sent until it's received is counted once" {
   })
 }
 
+test "whatever fails, a run that's sent until it's received is counted once" {
+  set_time_limit(10m)
+  check_runs_count_once_through_faults()
+}
+
 // A long search of the test above found these faults. The power fails, and then every connection is
 // reset while the server looks for its admin.
 const reset_at_restart: Str = "random_fault(step, 1), random_fault(step, 7), random_fault(step, 8), order(4033440000), dice(1008360)"
 
 test "the server comes back, though it loses its connection to the database as it starts" {
-  with_server(() => {
-    bench = new_bench(logged_in("admin"))
-    traces = [trace_of([(0, 1)]), trace_of([(1, 1)]), trace_of([(0, 200), (3, 1)])]
-    simulate(replay: reset_at_restart, () => {
-      _ = tasks.map_index(3, n => bench.upload("run {n}", traces[n]))
-      wait(2s)
-    })
-
-    for n, trace in traces { _ = bench.run("run {n}", trace) }
-    expect stored_totals() == ["2027-02-28 2 [0,1,0,0,1,0,0,0,0,0,0,0]"]
-  })
+  check_runs_count_once_through_faults(replay: reset_at_restart)
 }
 
 test "a run that's evaluated late is added to its own night and to each later one" {
@@ -125,7 +122,7 @@ test "each group gets its own counts, and only from runs that were uploaded whil
 
     change_database("alter table run add constraint hold check (status = 'queued')")
     run = bench.upload("a", trace_of([(0, 1), (0, 1), (0, 1)])).int_at("id")
-    expect bench.engineer.post("{bench.group}/retire", "").status() == 204
+    bench.retire_group()
     too_late = new_group(bench.engineer, bench.project, alu)
     change_database("alter table run drop constraint hold")
     _ = bench.outcome_of(run)
@@ -198,26 +195,10 @@ fn Bench.send(self, number: Int, trace: Trace) {
   expect @upload("run {number}", text_of(trace)).status() == 202
 }
 
-fn Bench.wait_for_runs(self) {
-  queued = "{@project}/runs?status=queued"
-  expect becomes_true(15m, () => @engineer.get(queued).int_at("items.size") == 0)
-}
-
 fn Bench.abandon(self, number: Int, trace: Trace) {
   @wait_for_runs()  // or they'd be abandoned with it
   _ = abandoned_run(self, "run {number}", text_of(trace))
 }
-
-// Moves the start of the night by days, so that it's now the middle of this one. That lets a run
-// arrive for any night from 02-20, as one does that's evaluated late.
-pub fn set_night(night: Int) {
-  change_database("""
-    update project set night_starts_at_hour
-      = extract(epoch from (now() at time zone 'UTC') - {date_of(night)}::date) / 3600 - 12
-    """)
-}
-
-pub fn date_of(night: Int) -> Text { "2027-02-{20 + night}" }
 
 // Every second group has conditions. It skips a nop, and is undecided if b isn't small.
 fn is_gated(position: Int) -> Bool { position % 2 == 1 }

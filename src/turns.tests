@@ -2,8 +2,7 @@ import json
 import random
 import tasks
 import ./alu { alu, cycle, gated, on_falling_edges, pruned, trace_of }
-import ./evaluation { evaluate }
-import ./model { pick }
+import ./helpers { evaluate, pick }
 
 test "an outcome doesn't depend on where turns end, or on the runs that share them" (seed: u64) {
   var rng = random.new(seed)

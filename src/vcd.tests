@@ -1,5 +1,5 @@
 import random
-import ./model { pick }
+import ./helpers { changes_in, pick, read_until_damage, show_change }
 
 const header: Str = """
   $date today $end
@@ -18,20 +18,6 @@ const header: Str = """
   $enddefinitions $end
 
   """
-
-fn show(time: u64, name: Str, value: Value) -> Text {
-  if value is some(number) { "{time}: {name}={number}" } else { "{time}: {name}=x" }
-}
-
-pub fn changes_in(trace: [u8], names: [Text], chunk_size: Size = 1 << 20) -> List<Text> {
-  var reader = Reader(names), changes = List<Text>()
-  for chunk in trace.chunks(chunk_size) {
-    reader.add(chunk, (time, slot, value) => changes.push(show(time, names[slot], value)))
-  }
-
-  reader.finish((time, slot, value) => changes.push(show(time, names[slot], value)))
-  changes
-}
 
 test "signals are found by their full names, wherever the chunks end" {
   trace = header + "#0\r\n$dumpvars 0! b101 # bx $end 1% $end\n#5 1! B11 $end\n#7 r0.5 & #9 z%"
@@ -180,22 +166,6 @@ const watched: List<Text> = [
 
 const watched_codes: List<Text> = ["!", "#", "$end", "%", "&"]
 
-// Returns the changes that were read, and whether that was the whole trace.
-fn read_until_damage(trace: Str, names: [Text], chunk_size: Size = 1 << 20) -> (List<Text>, Bool) {
-  var reader = Reader(names), changes = List<Text>()
-  {
-    for chunk in trace.bytes.chunks(chunk_size) {
-      reader.add(chunk, (time, slot, value) => changes.push(show(time, names[slot], value)))
-    }
-
-    reader.finish((time, slot, value) => changes.push(show(time, names[slot], value)))
-  } catch _ {
-    return (changes, false)
-  }
-
-  (changes, true)
-}
-
 test "a header that has lost an $end is refused, or gives the same changes" {
   body = "#0 $dumpvars 0! b1 # b1 $end 1% r1 & $end #5 1!"
   lines = header.lines()
@@ -226,7 +196,7 @@ fn read_plainly(body: Str, count: Size) -> (List<Text>, Bool) {
       }
 
       slot = watched_codes.find_where(each => each == code) else return (changes, false)
-      if slot < count { changes.push(show(time, watched[slot], value)) }
+      if slot < count { changes.push(show_change(time, watched[slot], value)) }
     }
   }
 

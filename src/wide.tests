@@ -1,9 +1,8 @@
 // Vectors whose values are longer than any other word may be.
 import random
 import ./alu { alu, cycle, div, header_with, one_sample, small, whole_b, whole_op }
-import ./evaluation { evaluate }
-import ./model { pick }
-import ./vcd { changes_in }
+import ./helpers { changes_in, evaluate, pick }
+import ./vcd
 
 // As the server reads a trace.
 const chunk_size = 8 << 10

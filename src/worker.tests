@@ -3,27 +3,11 @@ import tasks
 import server/scenarios { becomes_true, move_clock, wait }
 import server/test_db
 import ./alu { alu, alu_header, example_trace }
-import ./main { Bench, change_database, logged_in, new_bench, new_group, skip_days, with_server }
+import ./main {
+  Bench, abandoned_run, change_database, logged_in, new_bench, new_group, skip_days, with_server,
+}
 
 with scenarios
-
-// Uploads a run, and has every try to save its verdict fail. Returns its id.
-pub fn abandoned_run(bench: Bench, name: Str, trace: Str) -> Int {
-  change_database(
-    "alter table run add constraint broken check (status in ('queued', 'abandoned')) not valid"
-  )
-  run = bench.upload(name, trace).int_at("id")
-
-  // This skips the waits between tries.
-  expect becomes_true(15m, () => {
-    move_clock(10m)
-    wait(2s)
-    bench.engineer.get("{bench.project}/runs/{run}").text_at("status") == "abandoned"
-  })
-
-  change_database("alter table run drop constraint broken")
-  run
-}
 
 fn Bench.runs_and_samples(self, group: Str, query: Str = "") -> (Int, Int) {
   coverage = @engineer.get("{group}/coverage{query}")
@@ -60,7 +44,7 @@ test "an abandoned run takes only its own trace, and is sampled for the groups t
     expect bench.upload("a", alu_header).status() == 409
     expect bench.outcome_of(id).text_at("status") == "abandoned"
 
-    expect bench.engineer.post("{bench.group}/retire", "").status() == 204
+    bench.retire_group()
     redefined = new_group(bench.engineer, bench.project, alu)
     expect bench.run("a", example_trace).int_at("id") == id
     expect bench.runs_and_samples(redefined) == (1, 2)
@@ -91,7 +75,7 @@ test "a failed run that's sent again stays as it is, though its group is retired
     bench = new_bench(logged_in("admin"))
     trace = alu_header + `#0 0! bHH " b1 # #5 1!`
     run = bench.run("a", trace)
-    expect bench.engineer.post("{bench.group}/retire", "").status() == 204
+    bench.retire_group()
 
     again = bench.upload("a", trace)
     expect again.status() == 202 and again.int_at("id") == run.int_at("id")
