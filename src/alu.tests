@@ -33,6 +33,7 @@ pub fn group_of(definition: Str) -> Group { Group(json.decode<Definition>(defini
 // They all have example/alu.vcd's codes: ! for clk, " for op and # for b.
 
 pub const example_trace: Str = embed "../example/alu.vcd"
+pub const div_by_zero_trace: Str = embed "../example/div_by_zero.vcd"
 
 pub const whole_op: Str = `$var wire 2 " op [1:0] $end`
 pub const whole_b: Str = "$var wire 8 # b [7:0] $end"

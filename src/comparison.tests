@@ -1,5 +1,6 @@
-import server/scenarios { wait }
-import ./alu { alu, alu_named, on_falling_edges, pruned, trace_of }
+import json
+import server/scenarios { Reply, wait }
+import ./alu { alu, alu_named, example_trace, on_falling_edges, pruned, trace_of }
 import ./main {
   Bench, combinations, logged_in, new_bench, new_group, new_runner, skip_days, with_server,
 }
@@ -60,6 +61,44 @@ test "any two nights can be compared, even those with no runs" {
     expect quiet.int_at("before.runs") == 2 and quiet.int_at("changed_bins.size") == 0
     expect bench.engineer.get("{path}?night=2027-03-05&own_runs_only=true").int_at("after.hit") == 0
     expect bench.engineer.get("{path}?night={each("0000-01-01", "0001-01-01")}").status() == 400
+  })
+}
+
+// Describes each of the changed bins as "name before>after".
+fn changed_bins(compared: Reply) -> Text {
+  json.decode<List<ChangedBin>>(compared.json_at("changed_bins"))
+    .map(each => "{each.bin} {each.hits_before}>{each.hits_after}")
+    .join(", ")
+}
+
+test "changed cross bins come a page at a time, and each page has all the changed bins" {
+  with_server(() => {
+    bench = new_bench(logged_in("admin"))
+    _ = bench.run("a", example_trace)
+    first = bench.engineer.get("{bench.group}/comparison?limit=1")
+    second = bench.engineer.get("{bench.group}/comparison?limit=1&after=1")
+    expect first.json_at("changed_cross_bins")
+      == `{"items":[{"bins":{"top.op":"add","top.b":"small"},"hits_before":0,"hits_after":1}],"next":1}`
+    expect second.json_at("changed_cross_bins")
+      == `{"items":[{"bins":{"top.op":"div","top.b":"large"},"hits_before":0,"hits_after":1}]}`
+    for page in [first, second] {
+      expect changed_bins(page) == "add 0>1, div 0>1, small 0>1, large 0>1"
+    }
+  })
+}
+
+test "a retired group can be compared, even backward, but its project's comparison leaves it out" {
+  with_server(() => {
+    bench = new_bench(logged_in("admin"))
+    _ = bench.run("a", example_trace)
+    bench.retire_group()
+    compared = bench.engineer.get("{bench.group}/comparison?night=2027-02-27&against=2027-02-28")
+    for (side, figures) in [("before", [1, 6, 10]), ("after", [0, 0, 10])] {
+      expect ["runs", "hit", "total"].map(field => compared.int_at("{side}.{field}")) == figures
+    }
+
+    expect changed_bins(compared) == "add 1>0, div 1>0, small 1>0, large 1>0"
+    expect bench.engineer.get("{bench.project}/comparison").json_at("groups") == "[]"
   })
 }
 

@@ -1,4 +1,6 @@
-import ./alu { alu, alu_header, example_trace, group_of, on_falling_edges, pruned, trace_of }
+import ./alu {
+  alu, alu_header, div_by_zero_trace, example_trace, group_of, on_falling_edges, pruned, trace_of,
+}
 import ./helpers { evaluate }
 import ./tally { Counts }
 
@@ -10,6 +12,24 @@ test "a sample doesn't see a change at the time of its edge, whichever is writte
 
 test "a clock that comes out of x has no edge" {
   expect evaluate([alu], alu_header + "#0 1! #5 x! #6 1! #7 0! #8 z! #9 1!").groups[0].samples == 0
+}
+
+test "a clock has no edge where dumping is turned on again" {
+  changes = `#0 0! b0 " b1 # #5 1! #10 0! #12 $dumpoff x! bx " bx # $end `
+    + `#25 $dumpon 1! b1 " b10000000 # $end #30 0! #35 1!`
+  expect evaluate([alu], alu_header + changes).verdict == :accepted([
+    Counts {
+      samples: 2,
+      bins: [[1, 1, 0, 0], [0, 1, 1]],
+      cross_bins: [0, 1, 0, 0, 0, 1, 0, 0, 0, 0, 0, 0],
+    },
+  ])
+}
+
+test "the README's second trace fails" {
+  expect evaluate([alu], div_by_zero_trace).verdict is :failed([sample])
+    and sample.time == 5
+    and sample.rules == ["div_by_zero"]
 }
 
 test "a missing signal is reported, and the group's others are still watched" {

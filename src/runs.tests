@@ -1,7 +1,7 @@
 import server/scenarios { becomes_true }
 import server/test_db
-import ./alu { alu, alu_header, trace_of }
-import ./main { Bench, logged_in, new_bench, new_group, with_server }
+import ./alu { alu, alu_header, example_trace, trace_of }
+import ./main { Bench, logged_in, new_bench, new_group, new_project, new_runner, with_server }
 
 with scenarios
 
@@ -63,5 +63,31 @@ test "a retired group no longer fails runs" {
     bench.retire_group()
     _ = new_group(bench.engineer, bench.project, alu.replace("illegal", "ignored"))
     expect bench.run("a", trace_of([(3, 1)])).text_at("status") == "accepted"
+  })
+}
+
+test "a project with no groups still judges runs, and a later group has none of them" {
+  with_server(() => {
+    engineer = logged_in("admin")
+    project = new_project(engineer, "cpu")
+    empty = Bench { engineer, runner: new_runner(engineer, project), project, group: "" }
+    run = empty.run("a", example_trace)
+    expect run.text_at("status") == "accepted" and run.json_at("report.groups") == "[]"
+    expect empty.run("b", example_trace + "oops").text_at("status") == "unreadable"
+    expect engineer.get("{project}/comparison").body.trim() == `{"groups":[]}`
+
+    bench = Bench { ..empty, group: new_group(engineer, project, alu) }
+    expect bench.coverage().int_at("runs") == 0
+    expect bench.coverage("?run={run.int_at("id")}").status() == 404
+  })
+}
+
+test "a run that's cut short after an illegal sample fails, and its report has both" {
+  with_server(() => {
+    run = new_bench(logged_in("admin")).run("a", alu_header + `#0 0! b1 " b0 # #5 1! b1`)
+    expect run.text_at("status") == "failed"
+    expect run.int_at("report.illegal_samples.size") == 1
+      and run.int_at("report.illegal_samples.0.time") == 5
+    expect run.json_at("report.malformed") == `{"line":8,"reason":"the trace is cut short"}`
   })
 }

@@ -56,6 +56,25 @@ test "two codes for the whole of a signal are malformed" {
     == vcd.Malformed { line: 6, reason: "a sampled signal's name is used for two signals" }
 }
 
+test "two codes for a range are only refused once no wider declaration can come" {
+  two_signals = "a sampled signal's name is used for two signals"
+  (name, last, line, reason): (Str, Str, Int, Str) = each(
+    ("b", "oops", 3, two_signals),
+    ("b [7:0]", "oops", 4, "this isn't a VCD declaration"),
+    ("b [7:0]", "$enddefinitions $end", 3, two_signals),
+  )
+
+  outcome = evaluate([alu], """
+    $scope module top $end
+    $var wire 8 a {name} $end
+    $var wire 8 c {name} $end
+    {last}
+    """)
+
+  expect outcome.verdict is :unreadable
+  expect outcome.malformed is some(problem) and problem.line == line and problem.reason == reason
+}
+
 test "a condition's signal is missing if it's dumped only in slices" {
   when = `{"all_of": [{"signal": "top.en", "ranges": [{"low": 0, "high": 15}]}]}`
   of_en = "$var wire 2 e en [3:2] $end $var wire 2 f en [1:0] $end"

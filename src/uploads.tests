@@ -1,7 +1,7 @@
 import tasks
 import server/scenarios { TestClient, anonymous, becomes_true, kill, start, wait }
 import server/test_db
-import ./alu { trace_of }
+import ./alu { example_trace, trace_of }
 import ./main {
   Bench, add_engineer, id_of, logged_in, new_bench, new_project, password_of, send_form,
   with_server,
@@ -63,6 +63,16 @@ test "a run that's sent several times at once is one run, and its name can't hav
     expect ids[0] == ids[1] == ids[2]
     expect bench.upload("a", trace_of([(0, 2)])).text_at("code") == "name_taken"
     expect test_db.rows("select id from run").size == 1
+  })
+}
+
+test "a run's name may have 500 bytes, however many characters that is" {
+  with_server(() => {
+    bench = new_bench(logged_in("admin"))
+    for (letter, most) in [("n", 500), ("é", 250)] {
+      expect bench.upload(letter.repeat(most), example_trace).status() == 202
+      expect bench.upload(letter.repeat(most + 1), example_trace).status() == 400
+    }
   })
 }
 
