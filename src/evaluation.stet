@@ -1,7 +1,8 @@
 // Samples one trace for some cover groups, a chunk at a time.
 import json { Json }
 import ./cover { Group }
-import ./sampler { Sampler, count_of, decision_at, end_of_time, is_tally_of, values_before }
+import ./sampler { Sampler }
+import ./samples { count_of, decision_at, end_of_time, is_tally_of, values_before }
 import ./tally { Counts, Tally, is_illegal }
 import ./vcd { Malformed }
 import ./verdict { Verdict }
@@ -64,7 +65,7 @@ fn Evaluation.read_to_end(edit self) {
   }
 }
 
-spec fn has_illegal_sample(changes: [sampler.Change], group: Group) -> Bool {
+spec fn has_illegal_sample(changes: [samples.Change], group: Group) -> Bool {
   any time: u64 {
     decision_at(changes, group, time) == :sampled
       and is_illegal(group, values_before(changes, group, time))
@@ -72,7 +73,7 @@ spec fn has_illegal_sample(changes: [sampler.Change], group: Group) -> Bool {
 }
 
 // Tally's claims say what the counts of some samples are.
-spec fn are_counts_of(counts: Counts, changes: [sampler.Change], group: Group) -> Bool {
+spec fn are_counts_of(counts: Counts, changes: [samples.Change], group: Group) -> Bool {
   any tally: Tally {
     identical(tally.group, group)
       and is_tally_of(tally, changes, end_of_time)
