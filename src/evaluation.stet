@@ -32,7 +32,7 @@ pub fn Evaluation.add(edit self, chunk: [u8]) {
   }
 }
 
-pub fn Evaluation.edges_shown(self) -> Int { @sampler.edges_shown }
+pub fn Evaluation.work_done(self) -> Int { @sampler.work_done }
 
 // What a run's report says about one group. A signal or a clock that the trace lacks is missing.
 pub data GroupSummary is Json {

@@ -9,8 +9,9 @@ import tasks
 import ./cover { Definition, Group }
 import ./evaluation { Evaluation }
 
-// A turn ends once groups have been shown this many edges. For most, that takes under a second.
-const edges_per_turn = 2_000_000
+// A turn ends after this much work, which counts an edge once for each group that it's shown to.
+// For most groups, that takes under a second.
+const work_per_turn = 2_000_000
 
 // That's looked at after each piece of this size.
 const piece_bytes = 8 << 10
@@ -19,22 +20,22 @@ pub fn begin(definitions: [Definition]) -> Frozen<Evaluation> {
   on_helper(() => Frozen.of(Evaluation(definitions.map(definition => Group(definition)))))
 }
 
-pub fn add(edit evaluation: Frozen<Evaluation>, bytes: [u8], max_edges: Int = edges_per_turn) {
+pub fn add(edit evaluation: Frozen<Evaluation>, bytes: [u8], max_work: Int = work_per_turn) {
   var done = 0
   while done < bytes.size {
-    (next, count) = on_helper(() => take_turn(evaluation.value, bytes[done..], max_edges))
+    (next, count) = on_helper(() => take_turn(evaluation.value, bytes[done..], max_work))
     evaluation = next
     done += count
   }
 }
 
 // Also returns how many of the bytes it read.
-fn take_turn(before: Evaluation, bytes: [u8], max_edges: Int) -> (Frozen<Evaluation>, Int) {
+fn take_turn(before: Evaluation, bytes: [u8], max_work: Int) -> (Frozen<Evaluation>, Int) {
   var evaluation = copy before, count = 0
   for piece in bytes.chunks(piece_bytes) {
     evaluation.add(piece)
     count += piece.size
-    if evaluation.edges_shown() - before.edges_shown() >= max_edges { break }
+    if evaluation.work_done() - before.work_done() >= max_work { break }
   }
 
   (Frozen.of(evaluation), count)

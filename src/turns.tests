@@ -13,9 +13,9 @@ test "an outcome doesn't depend on where turns end, or on the runs that share th
     (trace_of(samples) + ending, rng.between(1, 50_000), rng.between(1, 3_000))
   })
 
-  outcomes = tasks.map(runs, ((trace, batch_size, max_edges)) => {
+  outcomes = tasks.map(runs, ((trace, batch_size, max_work)) => {
     var evaluation = begin(groups.map(group => json.decode<Definition>(group)))
-    for batch in trace.bytes.chunks(batch_size) { add(edit evaluation, batch, max_edges) }
+    for batch in trace.bytes.chunks(batch_size) { add(edit evaluation, batch, max_work) }
     evaluation.into_owned().finish()
   })
 
@@ -25,8 +25,8 @@ test "an outcome doesn't depend on where turns end, or on the runs that share th
 test "a turn ends with the piece in which it has had enough edges" {
   trace = trace_of(List.filled(2_000, (0, 1)))
   evaluation = begin([json.decode<Definition>(alu)])
-  expect take_turn(evaluation.value, trace, max_edges: 10).1 == piece_bytes
-  expect take_turn(evaluation.value, trace, edges_per_turn).1 == trace.size
+  expect take_turn(evaluation.value, trace, max_work: 10).1 == piece_bytes
+  expect take_turn(evaluation.value, trace, work_per_turn).1 == trace.size
 }
 
 test "an evaluation that runs out of time fails, and doesn't pass over the rest of its trace" {
