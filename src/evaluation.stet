@@ -1,10 +1,11 @@
 // Samples one trace for some cover groups, a chunk at a time.
 import json { Json }
 import ./cover { Group }
+import ./malformed { Malformed }
 import ./sampler { Sampler }
 import ./samples { count_of, decision_at, end_of_time, is_tally_of, values_before }
 import ./tally { Counts, Tally, is_illegal }
-import ./vcd { Malformed }
+import ./vcd
 import ./verdict { Verdict }
 
 pub type Evaluation {

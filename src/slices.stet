@@ -1,7 +1,7 @@
 // A trace may declare one name several times, for a vector and for slices or single bits of it.
 // This finds the declaration that's the whole signal, in fixed memory however many there are.
 import xxh
-import ./vcd { Malformed }
+import ./malformed { Malformed }
 
 pub const max_code_bytes = 1_000
 
@@ -44,8 +44,8 @@ fn around(one: Extent, other: Extent) -> Extent {
   if one == other { one } else { :all }
 }
 
-// A wider declaration may still come, so one that can't be used isn't refused until the header
-// ends.
+// A whole that can't be used is only noted, and `Declarations.check` says when that fails the
+// trace.
 pub type Whole = code(List<u8>) | refused(Malformed)
 
 // A single bit has no code here, since it's never the signal.
@@ -105,6 +105,13 @@ pub fn Declarations.add(edit self, extent: Extent, code: [u8], line: Int) {
       :refused(Malformed { line, reason: "a sampled signal's name is used for two signals" })
     else => return
   }
+}
+
+// Fails if the whole can't be used, and no wider declaration can take its place. One still could,
+// unless the header has ended or the whole has no range.
+pub fn Declarations.check(self, has_header_ended: Bool) {
+  is_final = has_header_ended or @extent is some(:all)
+  if is_final and @whole is some(:refused(malformed)) { fail malformed }
 }
 
 fn widen(edit extent: Extent?, edit whole: Whole?, more: Extent) {

@@ -53,7 +53,7 @@ test "two codes for the whole of a signal are malformed" {
   outcome = evaluate_alu([whole_op, whole_b, "$var wire 8 c b [7:0] $end"], `b1 " b101 #`)
   expect outcome.verdict is :unreadable
   expect outcome.malformed
-    == vcd.Malformed { line: 6, reason: "a sampled signal's name is used for two signals" }
+    == Malformed { line: 6, reason: "a sampled signal's name is used for two signals" }
 }
 
 test "two codes for a range are only refused once no wider declaration can come" {

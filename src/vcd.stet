@@ -2,24 +2,19 @@
 // Its memory doesn't grow with the trace.
 import ./bits { Bits }
 import ./code_filter { CodeFilter }
+import ./malformed { Malformed }
+import ./scopes { Scopes }
 import ./signals { Value }
 import ./slices { Declarations, Extent, max_code_bytes }
 
-pub data Malformed { line: Int, reason: Literal }
-
 // A vector's value isn't kept, so it may be longer.
 const max_word_bytes = 1 << 20
-const max_path_bytes = 1 << 16
 const max_declaration_words = 16
 
 type Declaration = scope | upscope | variable | timescale | end_definitions
 
 // What the next word is.
 type Expected = command | declaration_word(Declaration) | skipped_word | code_for(Value)
-
-// An open scope whose name begins at `start` in the path. Scopes with no name can nest to any
-// depth, so they're only counted.
-data NamedScope { start: Size, nameless_around: Size }
 
 // Each wanted signal has a slot, which is its position in the list of names.
 pub type Reader {
@@ -34,9 +29,7 @@ pub type Reader {
   partial_vector: Bits? = none,  // in its place, if that's a vector's value
   expected: Expected = :command,
   words: List<List<u8>> = [],  // of the declaration that's being read
-  path: List<u8> = [],         // of the open scopes, as in "top.alu."
-  scopes: List<NamedScope> = [],
-  nameless_scopes: Size = 0,  // that are open inside the last named one
+  scopes: Scopes = Scopes(),
   is_in_header: Bool = true,
   time: u64 = 0,
 }
@@ -48,8 +41,6 @@ pub type Reader {
   claim @partial_word.size <= max_word_bytes
   claim @words.size <= max_declaration_words
     and every word in @words { word.size <= max_word_bytes }
-  claim @path.size <= max_path_bytes
-  claim @scopes.size <= @path.size and every at, scope in @scopes { at <= scope.start }
   claim every code, _ in @slots_by_code { code.size <= max_code_bytes }
 
 spec fn are_slots_of(
@@ -207,13 +198,14 @@ fn Reader.read_declaration_word(edit self, declaration: Declaration, word: [u8])
 
   words = replace(edit @words, [])
   match declaration {
-    :scope => @open_scope(words)
-    :upscope => @close_scope()
+    :scope => @scopes.open(words, @line)
+    :upscope => @scopes.close(@line)
     :variable => @declare(words)
     :timescale =>
       @timescale = timescale_of(words) else fail @malformed("the $timescale isn't a time")
     :end_definitions => {
-      @slots_by_code = slots_of(@declarations)
+      for declared in @declarations { declared.check(has_header_ended: true) }
+      @slots_by_code = slots_by_code_of(@declarations)
       @is_in_header = false
     }
   }
@@ -228,31 +220,6 @@ fn timescale_of(words: [List<u8>]) -> Text? {
   }
 
   text.utf8()
-}
-
-fn Reader.open_scope(edit self, words: [List<u8>]) {
-  if words is [kind] and kind == "module" {
-    @nameless_scopes += 1
-    return
-  }
-
-  [_kind, name] = words else fail @malformed("a $scope needs a kind and a name")
-  if @path.size + name.size >= max_path_bytes { fail @malformed("a scope's path is over 64 KiB") }
-  @scopes.push(NamedScope { start: @path.size, nameless_around: @nameless_scopes })
-  @nameless_scopes = 0
-  @path.extend(name)
-  @path.push('.')
-}
-
-fn Reader.close_scope(edit self) {
-  if @nameless_scopes > 0 {
-    @nameless_scopes -= 1
-    return
-  }
-
-  scope = @scopes.pop() else fail @malformed("no scope is open")
-  @path.truncate(scope.start)
-  @nameless_scopes = scope.nameless_around
 }
 
 fn Reader.declare(edit self, words: [List<u8>]) {
@@ -275,27 +242,22 @@ fn Reader.declare(edit self, words: [List<u8>]) {
   }
 }
 
-fn Reader.slot_of(self, name: [u8]) -> Size? { @slots_by_name.get(concat([@path, name])) }
+fn Reader.slot_of(self, name: [u8]) -> Size? { @slots_by_name.get(@scopes.full_name(name)) }
 
 fn Reader.declare_as(edit self, name: [u8], extent: Extent, code: [u8]) {
   proved require @is_in_header
 
   slot = @slot_of(name) else return
   @declarations[slot].add(extent, code, @line)
-
-  // Nothing wider can come after this.
-  if extent is :all and @declarations[slot].whole is some(:refused(malformed)) { fail malformed }
+  @declarations[slot].check(has_header_ended: false)
 }
 
-fn slots_of(declarations: [Declarations]) -> Map<List<u8>, List<Size>> {
-  claim if succeeds { are_slots_of(result, declarations) }
+fn slots_by_code_of(declarations: [Declarations]) -> Map<List<u8>, List<Size>> {
+  claim are_slots_of(result, declarations)
 
   var slots_by_code = Map<List<u8>, List<Size>>()
   for slot, declared in declarations {
-    match declared.whole else continue {
-      :code(code) => slots_by_code.get_or_insert(code, []).push(slot)
-      :refused(malformed) => fail malformed
-    }
+    if declared.whole is some(:code(code)) { slots_by_code.get_or_insert(code, []).push(slot) }
   }
 
   slots_by_code

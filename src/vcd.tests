@@ -149,7 +149,7 @@ test "a signal's name has the names of the scopes that are open, however they ne
 }
 
 test "scopes with no name nest to any depth, even where a path has no more room" {
-  (top, depth) = ("t".repeat(max_path_bytes - 1), 100_000)
+  (top, depth) = ("t".repeat(scopes.max_path_bytes - 1), 100_000)
   trace = "$scope module {top} $end "
     + "$scope module $end ".repeat(depth)
     + "$var wire 1 ! a $end "

@@ -2,7 +2,7 @@
 import random
 import ./alu { alu, cycle, div, header_with, one_sample, small, whole_b, whole_op }
 import ./helpers { changes_in, evaluate, pick }
-import ./vcd
+import ./malformed { Malformed }
 
 // As the server reads a trace.
 const chunk_size = 8 << 10
@@ -42,7 +42,7 @@ test "a value's length, and where the chunks end, don't change how it's read" (s
   step = if size < 1_000 { rng.between(1, 100) } else { 1 << rng.between(10, 22) }
 
   if digit == '2' {
-    expect changes_in(trace, names, step) fails vcd.Malformed {
+    expect changes_in(trace, names, step) fails Malformed {
       line: 2,
       reason: "this isn't a value or a time",
     }
