@@ -1,6 +1,7 @@
 // Samples one trace for some cover groups, a chunk at a time.
 import json { Json }
 import ./cover { Group }
+import ./header { Header }
 import ./malformed { Malformed }
 import ./sampler { Sampler }
 import ./samples { count_of, decision_at, end_of_time, is_tally_of, values_before }
@@ -104,29 +105,29 @@ fn Evaluation.conclude(take self) -> Outcome {
   Evaluation { reader, sampler, malformed } = take self
   tallies = sampler.finish()
   var summaries = List<GroupSummary>()
-  for tally in tallies { summaries.push(summarize(tally, reader)) }
+  for tally in tallies { summaries.push(summarize(tally, reader.header)) }
   Outcome {
     verdict: verdict.decide(tallies, is_well_formed: malformed is none),
-    timescale: reader.timescale,
+    timescale: reader.header.timescale,
     groups: summaries,
     malformed,
   }
 }
 
-fn summarize(tally: Tally, reader: vcd.Reader) -> GroupSummary {
+fn summarize(tally: Tally, header: Header) -> GroupSummary {
   claim result.samples == tally.counts.samples
     and result.skipped == tally.counts.skipped
     and result.undecided == tally.counts.undecided
 
   group = tally.group
   var missing_signals = List<Text>()
-  if not reader.is_declared(group.clock) { missing_signals.push(group.clock) }
+  if not header.is_declared(group.clock) { missing_signals.push(group.clock) }
   for signal in group.signals {
-    if not reader.is_declared(signal.name) { missing_signals.push_unique(signal.name) }
+    if not header.is_declared(signal.name) { missing_signals.push_unique(signal.name) }
   }
 
   for name in group.sample_when.signals() {
-    if not reader.is_declared(name) { missing_signals.push_unique(name) }
+    if not header.is_declared(name) { missing_signals.push_unique(name) }
   }
 
   Counts { samples, skipped, undecided, .. } = tally.counts

@@ -1,7 +1,8 @@
 import random
 import ./helpers { changes_in, pick, read_until_damage, show_change }
+import ./scopes
 
-const header: Str = """
+const nested_header: Str = """
   $date today $end
   $comment not a $var at all $end
   $timescale 10 ps $end
@@ -20,7 +21,8 @@ const header: Str = """
   """
 
 test "signals are found by their full names, wherever the chunks end" {
-  trace = header + "#0\r\n$dumpvars 0! b101 # bx $end 1% $end\n#5 1! B11 $end\n#7 r0.5 & #9 z%"
+  trace =
+    nested_header + "#0\r\n$dumpvars 0! b101 # bx $end 1% $end\n#5 1! B11 $end\n#7 r0.5 & #9 z%"
   names: List<Text> = ["top.clk", "top.alu.clk", "top.alu.data", "top.alu.op", "top.alu.flags[3]"]
   expect changes_in(trace, names, each(1, 2, 3, 7, 1_000)) == [
     "0: top.clk=0",
@@ -37,19 +39,19 @@ test "signals are found by their full names, wherever the chunks end" {
 
 test "the header gives the timescale, and says which signals there are" {
   var reader = Reader(["top.gain", "top.alu.gain"])
-  reader.add(header, (_, _, _) => {})
-  expect reader.timescale == "10ps"
-    and reader.is_declared("top.gain")
-    and not reader.is_declared("top.alu.gain")
+  reader.add(nested_header, (_, _, _) => {})
+  expect reader.header.timescale == "10ps"
+    and reader.header.is_declared("top.gain")
+    and not reader.header.is_declared("top.alu.gain")
 }
 
 test "a header may have a simulator's own keywords" {
-  expect changes_in("$attrbegin misc 02 STD_LOGIC 1030 $end " + header + "1!", ["top.clk"])
+  expect changes_in("$attrbegin misc 02 STD_LOGIC 1030 $end " + nested_header + "1!", ["top.clk"])
     == ["0: top.clk=1"]
 }
 
 test "a trace starts at time 0, and may give a time twice" {
-  expect changes_in(header + "0! #4 1! #4 0! 1!", ["top.clk"])
+  expect changes_in(nested_header + "0! #4 1! #4 0! 1!", ["top.clk"])
     == ["0: top.clk=0", "4: top.clk=1", "4: top.clk=0", "4: top.clk=1"]
 }
 
@@ -62,7 +64,7 @@ test "a value is a number only if its bits are known and it fits in 64" {
     ("U", "x"),
   )
 
-  expect changes_in(header + "b{bits} #", ["top.alu.data"]) == ["0: top.alu.data={value}"]
+  expect changes_in(nested_header + "b{bits} #", ["top.alu.data"]) == ["0: top.alu.data={value}"]
 }
 
 test "an L or an H is a level only in a value's bits" {
@@ -87,7 +89,7 @@ test "a malformed change is refused with its line" {
     ("\nr" + "0".repeat(1 << 20), "a word is over 1 MiB"),
   )
 
-  expect changes_in(header + body, []) fails e and e.line == 16 and e.reason == reason
+  expect changes_in(nested_header + body, []) fails e and e.line == 16 and e.reason == reason
 }
 
 test "a malformed header is refused" {
@@ -117,7 +119,7 @@ test "a sampled signal's code is kept, so it can't be huge" {
 }
 
 test "damage is refused or read, and never panics" (at: u16, damage: List<u8>) {
-  trace = header + "#0 0! b101 # #5 1!"
+  trace = nested_header + "#0 0! b101 # #5 1!"
   cut = Int(at) % trace.size
   _ = changes_in(concat([trace.bytes[..cut], damage, trace.bytes[cut..]]), ["top.clk"]) catch _ {}
 }
@@ -168,12 +170,12 @@ const watched_codes: List<Text> = ["!", "#", "$end", "%", "&"]
 
 test "a header that has lost an $end is refused, or gives the same changes" {
   body = "#0 $dumpvars 0! b1 # b1 $end 1% r1 & $end #5 1!"
-  lines = header.lines()
+  lines = nested_header.lines()
   at = each(0..lines.size)
   damaged =
     List.filled_by(lines.size, n => copy lines[n].trim_suffix(if n == at { "$end" } else { "" }))
   (changes, is_whole) = read_until_damage(damaged.join("\n") + "\n" + body, watched)
-  expect not is_whole or changes == changes_in(header + body, watched)
+  expect not is_whole or changes == changes_in(nested_header + body, watched)
 }
 
 // The same as read_until_damage for what follows the header, by IEEE 1364's grammar. It watches the
@@ -231,7 +233,7 @@ test "a trace is read as far as its first word that makes no sense, and no furth
     }
 
     count = rng.between(0, watched.size)
-    expect read_until_damage(header + body, watched[..count], rng.between(1, 50))
+    expect read_until_damage(nested_header + body, watched[..count], rng.between(1, 50))
       == read_plainly(body, count)
   }
 }
