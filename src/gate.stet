@@ -5,7 +5,9 @@ import ./samples { Change, values_at_edges }
 import ./wires { Wires }
 
 // A watch for each condition in a list, and the slot of its signal.
-data Probes { slots: List<Size>, watches: List<Watch> }
+type Probes { slots: List<Size>, watches: List<Watch> }
+  claim @slots.size == @watches.size
+
 pub type Gate { all_of: Probes, any_of: Probes }
 
 spec fn are_probes_of(probes: Probes, asked: [Condition], names: [Text]) -> Bool {
@@ -52,7 +54,7 @@ fn Probes.add_edge(edit self, wires: Wires) {
       and @watches[at].seen == (old @watches)[at].seen + [wires.value_to_sample(slot)]
   }
 
-  for at, slot in @slots { @watches[at].add(wires.value_to_sample(slot)) }
+  for at, edit watch in @watches { watch.add(wires.value_to_sample(@slots[at])) }
 }
 
 // Every watch has to see every edge, even one that another condition has already decided.
