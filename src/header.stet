@@ -5,7 +5,7 @@ import ./keywords { Declaration, Keyword, keyword_of }
 import ./malformed { Malformed }
 import ./scopes { Scopes }
 import ./slices { Declarations, Extent, max_code_bytes }
-import ./vcd { max_word_bytes }
+import ./words { max_word_bytes }
 
 const max_declaration_words = 16
 
@@ -104,16 +104,16 @@ fn Header.read_declaration_word(edit self, declaration: Declaration, word: [u8],
     return
   }
 
-  words = replace(edit @words, [])
   match declaration {
-    :scope => @scopes.open(words, line)
+    :scope => @scopes.open(@words, line)
     :upscope => @scopes.close(line)
-    :variable => @declare(words, line)
-    :timescale => @timescale = timescale_of(words)
+    :variable => @declare(line)
+    :timescale => @timescale = timescale_of(@words)
       else fail Malformed { line, reason: "the $timescale isn't a time" }
     :end_definitions => @end()
   }
 
+  @words.clear()
   @expected = :keyword
 }
 
@@ -128,16 +128,16 @@ fn timescale_of(words: [List<u8>]) -> Text? {
 
 // ## Matching declarations to the wanted signals
 
-fn Header.declare(edit self, words: [List<u8>], line: Int) {
+fn Header.declare(edit self, line: Int) {
   proved require not @has_ended
 
-  if words.size < 4 or words[1].to_u64() is none {
+  if @words.size < 4 or @words[1].to_u64() is none {
     fail Malformed { line, reason: "a $var needs a kind, a width, a code and a name" }
   }
 
-  code = words[2]
+  code = copy @words[2]
   @declared_codes.add(code)
-  reference = words[3..].join([])
+  reference = @words[3..].join([])
   match slices.selection_in(reference) {
     none => @declare_as(reference, :all, code, line)
     some(:range(vector, extent)) => @declare_as(vector, extent, code, line)

@@ -1,6 +1,7 @@
 import random
 import ./helpers { changes_in, pick, read_until_damage, show_change }
 import ./scopes
+import ./signals { Value }
 
 const nested_header: Str = """
   $date today $end
