@@ -15,7 +15,7 @@ import ./merge { Total }
 import ./projects
 import ./reports { BinPage, Paging }
 import ./tally { Counts }
-import ./totals
+import ./totals { Period }
 
 pub fn add_routes(edit router: http.Router<Text>) {
   // These work out the kind of every cross bin.
@@ -33,25 +33,16 @@ data Wanted is http.Query {
   own_runs_only: Bool = false,
 }
 
-data Nights { before: Date, after: Date, own_runs_only: Bool }
-
-fn Wanted.nights(self, edit tx: Tx, project: Tenant) -> Nights {
-  after = @night else projects.current_night(edit tx, project)
-  Nights { before: @against else totals.night_before(after), after, own_runs_only: @own_runs_only }
+// Returns the periods of `against` and `night`, which a reply shows as `before` and `after`.
+fn Wanted.periods(self, edit tx: Tx, project: Tenant) -> (Period, Period) {
+  night = @night else projects.current_night(edit tx, project)
+  against = @against else totals.night_before(night)
+  own_runs_only = @own_runs_only
+  (Period { night: against, own_runs_only }, Period { night, own_runs_only })
 }
 
-// Each group's totals for the two nights.
-fn Nights.load(self, edit tx: Tx, project: Tenant, ids: [Int]) -> (List<Total?>, List<Total?>) {
-  if @own_runs_only {
-    before = totals.during(edit tx, project, ids, @before)
-    return (before, totals.during(edit tx, project, ids, @after))
-  }
-
-  before = totals.through(edit tx, project, ids, @before)
-  (before, totals.through(edit tx, project, ids, @after))
-}
-
-data Summary is Json {
+// One side of a comparison.
+data Side is Json {
   night: Date,
   runs: Int,
   samples: Int,
@@ -62,10 +53,10 @@ data Summary is Json {
   cross: Figures,
 }
 
-fn summarize(group: Group, night: Date, total: Total) -> Summary {
+fn Side.new(group: Group, period: Period, total: Total) -> Side {
   measured = coverage.measure(group, total.counts)
-  Summary {
-    night,
+  Side {
+    night: period.night,
     runs: total.runs,
     samples: total.counts.samples,
     skipped: total.counts.skipped,
@@ -78,28 +69,24 @@ fn summarize(group: Group, night: Date, total: Total) -> Summary {
 
 // ## Every group that's in use
 
-data GroupSummary is Json { id: Int, name: Text, before: Summary, after: Summary }
-data ProjectComparison is Json { groups: List<GroupSummary> }
+data ComparedGroup is Json { id: Int, name: Text, before: Side, after: Side }
+data ProjectComparison is Json { groups: List<ComparedGroup> }
 
 fn compare_project(engineer: Engineer, edit tx: Tx, wanted: Wanted) -> ProjectComparison {
-  nights = wanted.nights(edit tx, engineer.project)
-  var summaries = List<GroupSummary>()
-  for ids in groups.in_use(edit tx, engineer.project).chunks(groups.batch_size) {
-    (before, after) = nights.load(edit tx, engineer.project, ids)
-    for at, definition in groups.definitions_of(edit tx, engineer.project, ids) {
-      group = Group(definition)
-      summaries.push(GroupSummary {
-        id: ids[at],
-        name: group.name,
-        before: summarize(group, nights.before, before[at] else totals.zero(group)),
-        after: summarize(group, nights.after, after[at] else totals.zero(group)),
-      })
+  (against, night) = wanted.periods(edit tx, engineer.project)
+  var compared = List<ComparedGroup>()
+  totals.for_each_group(edit tx, engineer.project, against, night, (id, group, before, after) => {
+    compared.push(ComparedGroup {
+      id,
+      name: group.name,
+      before: Side(group, against, before),
+      after: Side(group, night, after),
+    })
 
-      if not tasks.yield_now() { fail error.unavailable("the comparison was canceled") }
-    }
-  }
+    if not tasks.yield_now() { fail error.unavailable("the comparison was canceled") }
+  })
 
-  ProjectComparison { groups: summaries }
+  ProjectComparison { groups: compared }
 }
 
 // ## One group, with the bins that only one side hit
@@ -109,8 +96,8 @@ data ChangedCrossBin is Json { bins: Map<Text, Text>, hits_before: Int, hits_aft
 
 data GroupComparison is Json {
   name: Text,
-  before: Summary,
-  after: Summary,
+  before: Side,
+  after: Side,
   changed_bins: List<ChangedBin>,
   changed_cross_bins: BinPage<ChangedCrossBin>,
 }
@@ -122,17 +109,16 @@ fn compare_group(
   wanted: Wanted,
   paging: Paging,
 ) -> GroupComparison {
-  nights = wanted.nights(edit tx, engineer.project)
+  (against, night) = wanted.periods(edit tx, engineer.project)
   found = Group(groups.definition_of(edit tx, engineer.project, group))
-  (befores, afters) = nights.load(edit tx, engineer.project, [group])
-  before = befores[0] else totals.zero(found)
-  after = afters[0] else totals.zero(found)
+  before = totals.of_group(edit tx, engineer.project, group, found, against)
+  after = totals.of_group(edit tx, engineer.project, group, found, night)
   changed =
     coverage.changed_bins(found.cross_kinds, before.counts.cross_bins, after.counts.cross_bins)
   GroupComparison {
     name: found.name,
-    before: summarize(found, nights.before, before),
-    after: summarize(found, nights.after, after),
+    before: Side(found, against, before),
+    after: Side(found, night, after),
     changed_bins: changed_signal_bins(found, before.counts, after.counts),
     changed_cross_bins: paging.page(changed, number => ChangedCrossBin {
       bins: reports.bins_in(found, number),

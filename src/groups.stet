@@ -72,20 +72,31 @@ pub fn definition_of(edit tx: Tx, project: owned.Tenant, group: Int) -> Definiti
 // How many groups to read in one statement. Each may have 64 KiB.
 pub const batch_size = 50
 
-// The ids have to be in order.
-pub fn definitions_of(edit tx: Tx, project: owned.Tenant, ids: [Int]) -> List<Definition> {
-  var definitions = List<Definition>()
-  for some_ids in ids.chunks(batch_size) {
+// Gives `visit` some of the ids at a time, with their definitions. The ids have to be in order.
+pub fn in_batches(
+  edit tx: Tx,
+  project: owned.Tenant,
+  ids: [Int],
+  visit: fn(edit Tx, [Int], take List<Definition>) fails error.Error,
+) {
+  for batch in ids.chunks(batch_size) {
     found = tx.all<Stored>("""
       select id, definition from {access.groups(project)}
-      where id in ({some_ids}) order by id
+      where id in ({batch}) order by id
       """)
 
-    if found.map(each => each.id) != some_ids { panic("they are in order, and none is deleted") }
+    if found.map(each => each.id) != batch { panic("they are in order, and none is deleted") }
+    var definitions = List<Definition>()
     for stored in take found { definitions.push(stored.definition.value) }
+    visit(edit tx, batch, definitions)
   }
+}
 
-  definitions
+// The ids have to be in order.
+pub fn definitions_of(edit tx: Tx, project: owned.Tenant, ids: [Int]) -> List<Definition> {
+  var all = List<Definition>()
+  in_batches(edit tx, project, ids, (_, _, definitions) => all.append(definitions))
+  all
 }
 
 fn show_group(engineer: Engineer, edit tx: Tx, group: Int) -> Definition {

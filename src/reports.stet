@@ -14,7 +14,7 @@ import ./groups
 import ./merge { Total }
 import ./projects
 import ./signals { Kind }
-import ./totals
+import ./totals { Period }
 
 pub fn add_routes(edit router: http.Router<Text>) {
   // These work out the kind of every cross bin.
@@ -40,7 +40,7 @@ fn load(edit tx: Tx, project: Tenant, id: Int, scope: Scope) -> (Group, Total) {
   }
 
   night = scope.night else projects.current_night(edit tx, project)
-  total = totals.through(edit tx, project, [id], night)[0] else totals.zero(group)
+  total = totals.of_group(edit tx, project, id, group, Period { night })
   (group, total)
 }
 
