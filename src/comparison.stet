@@ -10,10 +10,10 @@ import server/verbs { Verbs }
 import ./access { Engineer }
 import ./cover { Group }
 import ./coverage { Figures }
+import ./cross_pages { BinPage, Paging, bins_in }
 import ./groups
 import ./merge { Total }
 import ./projects
-import ./reports { BinPage, Paging }
 import ./tally { Counts }
 import ./totals { Period }
 
@@ -121,7 +121,7 @@ fn compare_group(
     after: Side(found, night, after),
     changed_bins: changed_signal_bins(found, before.counts, after.counts),
     changed_cross_bins: paging.page(changed, number => ChangedCrossBin {
-      bins: reports.bins_in(found, number),
+      bins: bins_in(found, number),
       hits_before: before.counts.cross_bins[number],
       hits_after: after.counts.cross_bins[number],
     }),
