@@ -5,7 +5,7 @@ Run it as long_traces.py says.
 """
 import time
 
-from harness import HEADER, Project, Server, condition, group, plain_cycles, plain_group, plain_project
+from harness import HEADER, Project, Server, condition, group, plain_cycles, plain_group, plain_groups
 
 RULES = [{"name": "r", "kind": "ignored", "when": {"s0": ["0"]}}] * 256
 CONDITIONS = {"all_of": [condition("s0", [(n, n) for n in range(150)])] * 16}
@@ -25,17 +25,14 @@ KINDS = {
     ),
     "the densest edges": ([group(f"g{n}", [1] * 16) for n in range(500)], 12, dense_edges(200_000)),
     "the most cross bins": ([group(f"g{n}", [10] * 5, RULES) for n in range(10)], 60, plain_cycles(200_000)),
-    "the longest traces": ([plain_group(f"g{n}") for n in range(10)], 12, plain_cycles(4_000_000)),
+    "the longest traces": (plain_groups(10), 12, plain_cycles(4_000_000)),
 }
 
 with Server():
-    other, runs = plain_project(500), 0
+    other, runs = Project(plain_groups(500)), 0
     for kind, (definitions, count, trace) in KINDS.items():
-        busy = Project()
-        for definition in definitions:
-            busy.call("POST", "/groups", definition)
-        for number in range(count):
-            busy.upload(f"run {number}", [HEADER, trace])
+        busy = Project(definitions)
+        busy.upload_runs(count, trace)
 
         to_compare, to_add = [], []
         while busy.has_queued_runs():

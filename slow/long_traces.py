@@ -8,13 +8,7 @@ It takes minutes, so the gate leaves it out. After `stet build`, run it from the
 import os
 import time
 
-from harness import HEADER, Server, plain_cycles, plain_project
-
-
-def upload_runs(project, count, cycles):
-    trace = plain_cycles(cycles)
-    for number in range(count):
-        project.upload(f"run {number}", [HEADER, trace])
+from harness import Project, Server, plain_cycles, plain_groups, start_long_and_short_runs
 
 
 def compare_until_added(awaited, projects):
@@ -35,17 +29,14 @@ def compare_until_added(awaited, projects):
 with Server():
     log_start = os.path.getsize("server.log")
 
-    busy, other = plain_project(500), plain_project(500)
-    upload_runs(busy, 12, 600_000)
-    time.sleep(3)
-    upload_runs(other, 24, 10)
+    busy, other = start_long_and_short_runs()
     assert compare_until_added(other, [busy, other]) < 60
     assert other.runs_and_samples() == [(24, 240)] * 500
     compare_until_added(busy, [busy, other])
     assert busy.runs_and_samples() == [(12, 7_200_000)] * 500
 
-    busy, idle = plain_project(500), plain_project(100)
-    upload_runs(busy, 36, 300_000)
+    busy, idle = Project(plain_groups(500)), Project(plain_groups(100))
+    busy.upload_runs(36, plain_cycles(300_000))
     compare_until_added(busy, [busy, idle])
     assert busy.runs_and_samples() == [(36, 10_800_000)] * 500
 

@@ -35,13 +35,6 @@ def missing_signals(definition):
     return [name for name in [definition["clock"]] + names if name not in DECLARED]
 
 
-def new_project(others):
-    project = Project()
-    for definition in [plain_group("present")] + others:
-        project.call("POST", "/groups", definition)
-    return project
-
-
 def cpu_seconds_for_run(server, project):
     """Unlike the time on the clock, it hardly depends on the scripts that run beside this one."""
     start = server.cpu_seconds()
@@ -51,19 +44,18 @@ def cpu_seconds_for_run(server, project):
 
 
 def coverage_of_first(project):
-    return project.call("GET", f"/groups/{project.call('GET', '/groups')['items'][0]['id']}/coverage")
+    return project.call("GET", f"{project.groups[0]}/coverage")
 
 
 def check(server, others):
-    alone, chip = new_project([]), new_project(others)
+    alone, chip = Project([plain_group("present")]), Project([plain_group("present")] + others)
     turns = [[cpu_seconds_for_run(server, project) for project in [alone, chip]] for _ in range(3)]
     without, among = map(min, zip(*turns))
     assert among < 2 * without, (others[0], turns)
 
     assert coverage_of_first(chip) == coverage_of_first(alone)
     assert coverage_of_first(chip)["samples"] == 3 * CYCLES
-    totals = [each["after"] for each in chip.call("GET", "/comparison?night=2999-01-01")["groups"][1:]]
-    assert [(each["runs"], edge_counts(each)) for each in totals] == [(3, (0, 0, 0))] * 499
+    assert [(each["runs"], edge_counts(each)) for each in chip.totals()[1:]] == [(3, (0, 0, 0))] * 499
     run = chip.call("GET", "/runs")["items"][0]["id"]
     reported = chip.call("GET", f"/runs/{run}")["report"]["groups"][1:]
     assert [each["missing_signals"] for each in reported] == [missing_signals(each) for each in others]

@@ -5,9 +5,9 @@ from concurrent.futures import ThreadPoolExecutor
 from harness import HEADER, Project, Server, cycles, group
 
 with Server():
-    project = Project()
     rule = {"name": "fifty", "kind": "illegal", "when": {"s3": ["5"], "s4": ["0"]}}
-    group_id = project.call("POST", "/groups", group("digits", [1, 1, 1, 10, 10], [rule]))["id"]
+    project = Project([group("digits", [1, 1, 1, 10, 10], [rule])])
+    [digits] = project.groups
 
     # A run of over 50 cycles reaches the illegal bin.
     lengths = [n % 60 for n in range(2_000)]
@@ -16,6 +16,6 @@ with Server():
     project.wait_for_runs()
 
     accepted = [length for length in lengths if length <= 50]
-    assert project.call("GET", f"/groups/{group_id}/coverage")["runs"] == len(accepted)
-    hits = [item["hits"] for item in project.call("GET", f"/groups/{group_id}/cross-bins")["items"]]
+    assert project.call("GET", f"{digits}/coverage")["runs"] == len(accepted)
+    hits = [item["hits"] for item in project.call("GET", f"{digits}/cross-bins")["items"]]
     assert hits == [sum(length > n for length in accepted) for n in range(100)]

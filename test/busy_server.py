@@ -2,17 +2,10 @@
 """While one project's long traces are evaluated, another's runs are added and both can be compared."""
 import time
 
-from harness import HEADER, Server, plain_cycles, plain_project
+from harness import Server, start_long_and_short_runs
 
 with Server():
-    busy, other = plain_project(500), plain_project(500)
-    long_trace = plain_cycles(600_000)
-    for number in range(12):
-        busy.upload(f"long {number}", [HEADER, long_trace])
-    time.sleep(3)
-    for number in range(24):
-        other.upload(f"short {number}", [HEADER, plain_cycles(10)])
-
+    busy, other = start_long_and_short_runs()
     deadline = time.monotonic() + 60
     while other.has_queued_runs():
         assert time.monotonic() < deadline, "the short runs took over a minute"

@@ -7,6 +7,11 @@ import time
 
 PORT = int(os.environ["PORT"])
 PASSWORD = "the admin's password"
+MAX_TRACE_BYTES = 1 << 30
+
+# It comes after every run, whenever a script is run, and so does the night before it. So by default
+# both sides of its comparison have all the totals to load, and not just one.
+FAR_NIGHT = "2999-01-01"
 
 
 def send(method, path, body=None, headers={}):
@@ -59,12 +64,15 @@ class Server:
 
 
 class Project:
-    def __init__(self):
+    """A new project with these groups, and a runner's key. `groups` has the groups' paths."""
+
+    def __init__(self, definitions):
         self.token = ""
         self.path = ""
         self.token = self.call("POST", "/login", {"name": "admin", "password": PASSWORD})["token"]
         self.path = "/projects/" + self.call("POST", "/projects", {"name": "cpu"})["id"]
         self.key = self.call("POST", "/keys", {"label": "farm", "password": PASSWORD})["key"]
+        self.groups = [f"/groups/{self.call('POST', '/groups', each)['id']}" for each in definitions]
 
     def try_call(self, method, path, body=None):
         headers = {"content-type": "application/json"}
@@ -92,6 +100,10 @@ class Project:
         assert status == 202, (status, reply)
         return reply["id"]
 
+    def upload_runs(self, count, changes):
+        for number in range(count):
+            self.upload(f"run {number}", [HEADER, changes])
+
     def has_queued_runs(self):
         return bool(self.call("GET", "/runs?status=queued&limit=1")["items"])
 
@@ -103,9 +115,12 @@ class Project:
         self.call("GET", path)
         return time.monotonic() - start
 
+    def totals(self, query=""):
+        """Each group's figures for all its runs, from the project's comparison."""
+        return [each["after"] for each in self.call("GET", f"/comparison?night={FAR_NIGHT}{query}")["groups"]]
+
     def runs_and_samples(self):
-        compared = self.call("GET", "/comparison?night=2999-01-01")["groups"]
-        return [(each["after"]["runs"], each["after"]["samples"]) for each in compared]
+        return [(each["runs"], each["samples"]) for each in self.totals()]
 
 
 def group(name, bin_counts, rules=()):
@@ -121,11 +136,8 @@ def plain_group(name):
     return group(name, [4] * 4)
 
 
-def plain_project(group_count):
-    project = Project()
-    for number in range(group_count):
-        project.call("POST", "/groups", plain_group(f"g{number}"))
-    return project
+def plain_groups(count):
+    return [plain_group(f"g{number}") for number in range(count)]
 
 
 def condition(signal, ranges, for_edges=1):
@@ -157,3 +169,12 @@ def plain_cycles(count):
     """Each cycle gives a value to each signal of a plain group. Every 256 hit all its cross bins."""
     values = ["".join(f"b{n >> 2 * at & 3:b} {at}\n" for at in range(4)) for n in range(256)]
     return "".join(f"#{n}0\n0c\n{values[n % 256]}#{n}5\n1c\n" for n in range(count)).encode()
+
+
+def start_long_and_short_runs():
+    """Returns a project whose 12 long runs are being evaluated, and one that has just sent 24 short ones."""
+    busy, other = Project(plain_groups(500)), Project(plain_groups(500))
+    busy.upload_runs(12, plain_cycles(600_000))
+    time.sleep(3)
+    other.upload_runs(24, plain_cycles(10))
+    return busy, other

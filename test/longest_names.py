@@ -13,12 +13,11 @@ def wordy_group(name):
 
 
 with Server():
-    project = Project()
-    ids = [project.call("POST", "/groups", wordy_group(f"g{n}"))["id"] for n in range(500)]
+    project = Project([wordy_group(f"g{n}") for n in range(500)])
     run = project.upload("a", [HEADER, cycles(1)])
     project.wait_for_runs()
 
-    last = f"/groups/{ids[-1]}"
+    last = project.groups[-1]
     assert project.call("GET", last)["signals"][15]["name"] == wordy_group("")["signals"][15]["name"]
     assert len(project.call("GET", f"{last}/coverage")["signals"]) == 16
     assert len(project.call("GET", f"{last}/cross-bins?limit=1000")["items"]) == 1000

@@ -15,15 +15,11 @@ def gated_group(number):
 
 
 with Server():
-    project = Project()
-    for number in range(500):
-        project.call("POST", "/groups", gated_group(number))
-
+    project = Project([gated_group(number) for number in range(500)])
     run = project.upload("a", [HEADER, cycles(3_000)])
     project.wait_for_runs()
 
     reported = project.call("GET", f"/runs/{run}")["report"]["groups"]
-    compared = project.call("GET", "/comparison?night=2999-01-01")["groups"]
     assert [each["missing_signals"] for each in reported] == [[f"absent{number}"] for number in range(500)]
     assert [edge_counts(each) for each in reported] == [(200, 2_000, 800)] * 500
-    assert [edge_counts(each["after"]) for each in compared] == [(200, 2_000, 800)] * 500
+    assert [edge_counts(each) for each in project.totals()] == [(200, 2_000, 800)] * 500

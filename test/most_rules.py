@@ -7,11 +7,8 @@ SHAPE = [10] * 4 + [1] * 11 + [10]
 RULE = {"name": "r", "kind": "ignored", "when": {"s15": ["0"]}}
 
 with Server():
-    project = Project()
-    paths = [
-        f"/groups/{project.call('POST', '/groups', group(name, SHAPE, rules))['id']}/coverage"
-        for name, rules in [("no rules", []), ("most rules", [RULE] * 256)]
-    ]
+    project = Project([group("no rules", SHAPE), group("most rules", SHAPE, [RULE] * 256)])
+    paths = [f"{path}/coverage" for path in project.groups]
     assert [project.call("GET", path)["cross"]["total"] for path in paths] == [100_000, 90_000]
 
     # The quickest of several turns leaves out what else the machine was doing.
