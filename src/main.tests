@@ -1,5 +1,5 @@
 // The scenes in the .tests files run the real server beside an empty database, on a simulated
-// network and clock. This file has what they share.
+// network and clock. This file has what they share, apart from the groups and traces in alu.tests.
 import json
 import multipart
 import sql
