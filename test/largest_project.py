@@ -1,5 +1,5 @@
 #!/usr/bin/env python3
-"""A project with as many groups and bins as it may have is sampled and totals."""
+"""A project with as many groups and bins as it may have is sampled and compared."""
 from harness import Project, Server, cycles, group
 
 with Server():
