@@ -1,7 +1,7 @@
 // Applies a group's conditions to the wires, at each edge of its clock.
 import ./conditions { Condition, Decision, SampleWhen, Watch }
 import ./cover { Group }
-import ./samples { Change, values_at_edges }
+import ./samples { Change, value_before, values_at_edges }
 import ./wires { Wires }
 
 // A watch for each condition in a list, and the slot of its signal.
@@ -50,8 +50,10 @@ fn Probes.new(asked: [Condition], slots: Map<Text, Size>) -> Probes {
 fn Probes.add_edge(edit self, wires: Wires) {
   claim @slots == old @slots and @watches.size == (old @watches).size
   claim every at, slot in @slots {
-    @watches[at].condition == (old @watches)[at].condition
-      and @watches[at].seen == (old @watches)[at].seen + [wires.value_to_sample(slot)]
+    earlier = (old @watches)[at]
+    @watches[at].condition == earlier.condition
+      and wires.names.get(slot) is some(name)
+      and @watches[at].seen == earlier.seen + [value_before(wires.changes, name, wires.time)]
   }
 
   for at, edit watch in @watches { watch.add(wires.value_to_sample(@slots[at])) }
