@@ -104,6 +104,11 @@ fn Evaluation.conclude(take self) -> Outcome {
 
   Evaluation { reader, sampler, malformed } = take self
   tallies = sampler.finish()
+  prove every at, tally in tallies {
+    has_illegal_sample(changes, groups[at])
+      == any sample in tally.seen { is_illegal(tally.group, sample.values) }
+  }
+
   var summaries = List<GroupSummary>()
   for tally in tallies { summaries.push(summarize(tally, reader.header)) }
   Outcome {
