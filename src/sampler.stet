@@ -1,6 +1,6 @@
 // Samples each group at those edges of its clock where its conditions hold. samples.stet says what
 // that has to come to.
-import ./cover { Group }
+import ./cover { Edge, Group }
 import ./gate { Gate, is_gate_of }
 import ./samples { Change, decision_at, end_of_time, is_edge, is_tally_of }
 import ./signals { Value }
@@ -32,13 +32,14 @@ fn Monitor.new(take group: Group, slots: Map<Text, Size>) -> Monitor {
   Monitor { clock, signals, gate, tally: Tally(group) }
 }
 
-// Deals with the group's edge at the wires' current time, if it has one.
-fn Monitor.sample_edge(edit self, wires: Wires) {
+// Deals with the edge that its clock has at the wires' current time, if it's the group's kind.
+fn Monitor.sample_edge(edit self, edge: Edge, wires: Wires) {
   proved require is_up_to(self, wires.names, wires.changes, wires.time)
+  proved require wires.edge_of(@clock) == edge
   claim identical(@tally.group, old @tally.group) and @clock == old @clock
   claim is_up_to(self, wires.names, wires.changes, wires.time + 1)
 
-  if wires.edge_of(@clock) == @tally.group.edge {
+  if edge == @tally.group.edge {
     decision = @gate.add_edge(wires)
     prove decision_at(wires.changes, @tally.group, wires.time) == decision
     match decision {
@@ -164,7 +165,7 @@ fn sample_edges(edit monitors: [Monitor], clocked: Clocked, wires: Wires) -> Int
         and is_at(monitor, wires, has_edge_in(wires.changed[..done], monitor, wires))
     }
 
-    if wires.edge_of(slot) is none { continue }
+    edge = wires.edge_of(slot) else continue
     work += clocked[slot].size
     spec earlier = wires.changed[..done]
     for visited, at in clocked[slot] {
@@ -173,7 +174,7 @@ fn sample_edges(edit monitors: [Monitor], clocked: Clocked, wires: Wires) -> Int
         is_same_monitor(monitor, (old monitors)[each]) and is_at(monitor, wires, is_done)
       }
 
-      monitors[at].sample_edge(wires)
+      monitors[at].sample_edge(edge, wires)
     }
   }
 
